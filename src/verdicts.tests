@@ -1,0 +1,45 @@
+fn clean_findings() -> List<Finding> {
+  Experiment.all.map(experiment => Finding { experiment, trials: 1_000_000, telling: 1_000_000 })
+}
+
+fn judged(wanted: Verdict, findings: [Finding]) -> List<Strategy> {
+  Strategy.all.filter(strategy => verdict(strategy, findings) == wanted)
+}
+
+fn refuted_by(behavior: Behavior) -> List<Strategy> {
+  var findings = clean_findings()
+  findings[Int(each(Experiment.all))].add_violation(behavior, "once")
+  judged(:refuted, findings)
+}
+
+test "clean findings support everything, and no findings support nothing" {
+  expect judged(:supported, clean_findings()) == Strategy.all
+  expect judged(:inconclusive, []) == Strategy.all
+  expect standing(:atomic_rename, []) == :not_run
+}
+
+test "one bad rename in a million refutes those that rename, whichever experiment saw it" {
+  expect refuted_by(:atomic_rename) == [Strategy.replace_by_rename, :file_per_key]
+}
+
+test "one shared flock refutes those that take one" {
+  expect refuted_by(:flock_excludes) == [Strategy.update_under_flock, :cache_by_mtime]
+}
+
+test "one stale read refutes everything" { expect refuted_by(:writes_visible) == Strategy.all }
+
+test "a race needs 20 overlaps, however many trials it had" {
+  var findings = clean_findings()
+  overlaps = each(0, 19, 20)
+  findings[Int(Experiment.append_race)].telling = overlaps
+  expect verdict(:append_to_journal, findings)
+    == if overlaps == 20 { Verdict.supported } else { :inconclusive }
+}
+
+test "an experiment that broke off supports nothing, but its violations count" {
+  var findings = clean_findings()
+  findings[Int(Experiment.journal_kill)].trouble = "the disk is full"
+  expect judged(:inconclusive, findings) == [Strategy.append_to_journal]
+  findings[Int(Experiment.journal_kill)].add_violation(:journal_works, "lost")
+  expect judged(:refuted, findings) == [Strategy.append_to_journal]
+}
