@@ -1,0 +1,62 @@
+import system { FakeDisk }
+import unix { FakeMachine, FakeProcess }
+import ./bench { with_storage }
+
+with Fs, Disk, FileInfo, FileControl = FakeDisk.new(),
+  Process = FakeProcess.new(),
+  Machine = FakeMachine.new()
+
+test "a lock has one holder at a time, unless locks are ignored" {
+  is_ignored = each(false, true)
+  with_storage(if is_ignored { [Fault.ignored_locks] } else { [] }, storage => {
+    _ = storage.create(:lock)
+    kind = each(LockKind.flock, :range)
+    (first, second) = (storage.open_lock(kind), storage.open_lock(kind))
+    expect storage.try_lock(first)
+    expect storage.try_lock(second) == is_ignored
+    storage.unlock(first)
+    expect storage.try_lock(second)
+  })
+}
+
+test "a lock file has one holder at a time" {
+  with_storage([], storage => {
+    lock = storage.open_lock(:lock_file)
+    expect (storage.try_lock(lock), storage.try_lock(lock)) == (true, false)
+    storage.unlock(lock)
+    expect storage.try_lock(lock)
+  })
+}
+
+test "a lock that isn't offered is a violation, and another failure isn't" {
+  with_storage([], storage => {
+    _ = storage.create(:lock)
+    lock = storage.open_lock(:flock)
+    FileControl.flock.answer_next(:failed(:unsupported))
+    expect storage.try_lock(lock) fails Trouble { violates: some(:flock_excludes), .. }
+    FileControl.flock.answer_next(:failed(:too_many))
+    expect storage.try_lock(lock) fails Trouble { violates: none, .. }
+  })
+}
+
+test "a sync that fails is a violation, unless the disk is full" {
+  with_storage([], storage => {
+    file = storage.create(:main)
+    Disk.sync.answer_next(:failed(:other))
+    expect storage.sync(file) fails Trouble { violates: some(:file_sync_accepted), .. }
+    Disk.sync.answer_next(:failed(:invalid))
+    expect storage.sync_folder() fails Trouble { violates: some(:folder_sync_accepted), .. }
+    Disk.sync.answer_next(:failed(:full))
+    expect storage.sync(file) fails Trouble { violates: none, .. }
+  })
+}
+
+test "faults change what reaches the file, and what comes back" {
+  with_storage([:lost_append, :split_writes, :stale_reads], storage => {
+    expect storage.read(storage.create(:main)) == []
+    log = storage.open_to_append(:main)
+    for number in 1..=6 { storage.append(log, "<{number}>") }
+    expect storage.read_named(:main) == "".bytes
+    expect storage.read_named(:main) == "<1><2><3><4><6>".bytes
+  })
+}
