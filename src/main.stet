@@ -2,13 +2,63 @@
 import cli
 import io
 import printf
-import ./workspace
+import sockets { Signals }
+import ./catalog { Experiment }
+import ./faults { Fault }
+import ./report
+import ./site
+import ./survey { Effort, Survey }
+import ./workspace { Workspace }
+
+// How long a survey has to clean up and report after Ctrl-C.
+const grace = 30s
 
 // Experiments inside a folder, and reports which ways of saving data the evidence supports.
 type Action =
-  | clean(folder: cli.File)  // remove what interrupted surveys left in a folder
+  | survey(folder: cli.File, SurveyOptions)  // run the experiments in a folder, and report
+  | clean(folder: cli.File)                  // remove what interrupted surveys left in a folder
+
+data SurveyOptions {
+  only: List<Experiment>,  // run just this experiment
+  effort: Effort = 1,      // run N times as many trials
+  fault: List<Fault>,      // inject this fault, to demonstrate a failure
+}
 
 Action is cli.Cli
+SurveyOptions is cli.Cli { only as "--only EXPERIMENT", fault as "--fault FAULT" }
+
+// Runs `work` in a new workspace. Returns false if the workspace couldn't be removed afterward.
+fn in_workspace(parent: io.Folder, work: fn(Workspace)) -> Bool {
+  scratch = Workspace.create(parent)
+  name = workspace.folder_name(scratch.token)
+  work(scratch)
+  reason = scratch.dismantle(parent) else return true
+  io.print_error("surveyor: kept {name}: {reason}")
+  false
+}
+
+fn run_survey(folder: Path, options: SurveyOptions) -> u8 {
+  parent = io.Folder.open_to_edit(folder)
+  var survey = Survey {
+    site: site.describe(parent, io.real_path(folder)),
+    started: Clock.now(),
+    effort: options.effort,
+    faults: Fault.all.filter(fault => options.fault.has(fault)),
+  }
+
+  chosen =
+    Experiment.all.filter(experiment => options.only.is_empty() or options.only.has(experiment))
+  is_tidy = in_workspace(parent, scratch => survey.conduct(scratch, chosen))
+  Console.print(report.render(survey).trim_end())
+  if is_tidy { 0 } else { 2 }
+}
+
+// Ctrl-C cancels the work, which then cleans up and reports what it has.
+fn interruptibly<E>(work: fn() -> u8 fails E) -> u8 {
+  (exit_code, received) = sockets.until_signal([:int, :term, :hup], grace, work)
+  if received is some(signal) { Signals.exit_with_signal(signal) }
+  exit_code
+}
 
 fn clean(folder: Path) -> u8 {
   leftovers = workspace.clean(io.Folder.open_to_edit(folder))
@@ -25,6 +75,7 @@ fn clean(folder: Path) -> u8 {
 
 fn run(action: Action) -> u8 {
   match action {
+    :survey(folder, options) => interruptibly(() => run_survey(folder.path(), options))
     :clean(folder) => clean(folder.path())
   }
 }

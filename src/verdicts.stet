@@ -3,7 +3,12 @@ import ./catalog { Behavior, Experiment, Strategy }
 import ./evidence { Finding }
 
 // What the evidence says about one behavior.
-pub type Standing = held | violated | inconclusive | not_run
+pub table Standing | word: Str {
+  held             | "held"
+  violated         | "VIOLATED"
+  inconclusive     | "inconclusive"
+  not_run          | "not run"
+}
 
 pub type Verdict = supported | refuted | inconclusive
 

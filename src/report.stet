@@ -1,0 +1,133 @@
+// Words a survey for its reader: the verdicts first, then the reasons, then the experiments.
+import printf
+import system
+import time
+import ./catalog { Behavior, Strategy, label }
+import ./evidence { Finding }
+import ./page { Page }
+import ./survey { Survey }
+import ./verdicts
+
+// This is all that any report says about power loss, and it doesn't depend on the survey.
+pub const power_loss_notice = "Power loss was not tested, and no verdict covers it. A killed process leaves the kernel's cache intact, and a sync that reports success may not have reached the device."
+
+pub fn render(survey: Survey) -> Text {
+  var page = Page()
+  page.line("Survey of {survey.site.folder}")
+  add_circumstances(edit page, survey)
+
+  page.heading("Verdicts")
+  var rows: List<List<Text>> = [["STRATEGY", "RACES AND KILLS", "POWER LOSS"]]
+  for strategy in Strategy.all {
+    rows.push([
+      label(strategy.name),
+      verdicts.verdict(strategy, survey.findings).name,
+      "not tested",
+    ])
+  }
+
+  page.columns(rows)
+  page.line()
+  page.paragraph(
+    "Supported means that all that a strategy relies on was put to the test and never broke, which is evidence and not proof. One violation refutes it. Every process ran on one machine, so this says nothing about clients on several."
+  )
+  page.line()
+  page.paragraph(power_loss_notice)
+
+  page.heading("Reasons")
+  for strategy in Strategy.all { add_reasons(edit page, strategy, survey.findings) }
+
+  page.heading("Experiments")
+  for finding in survey.findings { add_finding(edit page, survey, finding) }
+  page.text
+}
+
+pub fn add_circumstances(edit page: Page, survey: Survey) {
+  site = survey.site
+  page.line(
+    "{site.file_system} on {site.host}, Linux {site.kernel}, {site.cpus.with_noun("CPU", "CPUs")}"
+  )
+  page.line("Started {time.format(survey.started)}, with effort {survey.effort}")
+  if survey.was_interrupted { page.line("INTERRUPTED before it finished") }
+  if not survey.faults.is_empty() {
+    page.line("DEMONSTRATION: these faults were injected, so this isn't how the storage behaves.")
+    page.columns(survey.faults.map(fault => [label(fault.name), fault.effect]), indent: 2)
+  }
+}
+
+fn add_reasons(edit page: Page, strategy: Strategy, findings: [Finding]) {
+  page.line()
+  page.line("{label(strategy.name)}: {verdicts.verdict(strategy, findings).name}")
+  page.paragraph(strategy.recipe, indent: 2)
+  rows: List<List<Text>> = strategy.relies_on().map(behavior => {
+    standing = verdicts.standing(behavior, findings)
+    [standing.word, label(behavior.name), cite(behavior, findings)]
+  })
+
+  page.columns(rows, indent: 4)
+}
+
+// Names the experiments that saw a behavior break, or else those that test it.
+pub fn cite(behavior: Behavior, findings: [Finding]) -> Text {
+  witnesses =
+    findings.filter(finding => finding.saw_broken(behavior)).map(finding => finding.experiment)
+  cited = if witnesses.is_empty() { behavior.experiments() } else { witnesses }
+  "see " + cited.map(experiment => label(experiment.name)).join(", ")
+}
+
+fn add_finding(edit page: Page, survey: Survey, finding: Finding) {
+  experiment = finding.experiment
+  page.line()
+  page.line("{label(experiment.name)}: {outcome(finding)}")
+  page.paragraph("Tests {label(experiment.tests.name)}: {experiment.tests.statement}", indent: 2)
+  page.paragraph(experiment.procedure, indent: 2)
+  page.line("  {tally(finding)}")
+  for violation in finding.violations {
+    times = violation.count.with_noun("time", "times")
+    page.paragraph(
+      "Broke {label(violation.behavior.name)} {times}. First, {violation.example}.",
+      indent: 2,
+    )
+  }
+
+  if finding.trouble is some(why) { page.paragraph("Broke off: {why}.", indent: 2) }
+  page.columns(finding.measurements.map(found => [found.subject, found.value]), indent: 4)
+  page.line("  Rerun: {rerun_command(survey, finding)}")
+}
+
+pub fn outcome(finding: Finding) -> Str {
+  if not finding.violations.is_empty() { return "VIOLATION" }
+  if verdicts.is_conclusive(finding) { "no violation" } else { "inconclusive" }
+}
+
+pub fn tally(finding: Finding) -> Text {
+  method = finding.experiment.method
+  counts =
+    "Trials: {finding.trials.with_commas()}, {method.telling}: {finding.telling.with_commas()}"
+  is_short = finding.telling < method.needed and finding.violations.is_empty()
+  if is_short { "{counts}, where a clean result needs {method.needed}" } else { counts }
+}
+
+fn rerun_command(survey: Survey, finding: Finding) -> Text {
+  var command =
+    "surveyor survey {shell_word(survey.site.folder)} --only {label(finding.experiment.name)}"
+  if survey.effort != 1 { command.add(" --effort {survey.effort}") }
+  for fault in survey.faults { command.add(" --fault {label(fault.name)}") }
+  command
+}
+
+fn shell_word(path: Str) -> Text {
+  bytes = system.raw_name_bytes(path)
+  if bytes.all(is_plain) { return path }
+  if bytes == path.bytes and printf.replace_control_chars(path) == path {
+    return "'" + path.replace("'", `'\''`) + "'"
+  }
+
+  "$'"
+    + bytes.map(byte => if is_plain(byte) { "{Char(byte)}" } else { "\\x{byte.hex(2)}" }).join("")
+    + "'"
+}
+
+fn is_plain(byte: u8) -> Bool {
+  byte is 'a'..='z' | 'A'..='Z' | '0'..='9' | '/' | '.' | '_' | '-'
+}

@@ -1,0 +1,15 @@
+// A survey for tests to start from, in which every experiment passed.
+import ./catalog { Experiment }
+import ./evidence { Finding }
+import ./site { Site }
+import ./survey { Survey }
+
+pub fn clean_survey() -> Survey {
+  Survey {
+    site: Site { folder: "/mnt/db", file_system: "xfs (rw)", host: "box", kernel: "6.1", cpus: 4 },
+    started: Moment.epoch(),
+    effort: 1,
+    faults: [],
+    findings: Experiment.all.map(experiment => Finding { experiment, trials: 5000, telling: 100 }),
+  }
+}

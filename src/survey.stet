@@ -1,0 +1,65 @@
+// Runs experiments one after another, and keeps what they found.
+import tasks
+import ./catalog { Experiment }
+import ./evidence { Finding }
+import ./faults { Fault }
+import ./probes
+import ./site { Site }
+import ./storage { Storage, Trouble }
+import ./workspace { Workspace }
+
+// Multiplies the number of trials. The largest would run for months.
+pub type Effort = Int where 1 <= it <= 1_000_000
+
+pub data Survey {
+  site: Site,
+  started: Moment,
+  effort: Effort,
+  faults: List<Fault>,
+  findings: List<Finding> = [],
+  was_interrupted: Bool = false,
+}
+
+pub fn Survey.conduct(edit self, workspace: Workspace, experiments: [Experiment]) {
+  for experiment in experiments {
+    if not tasks.yield_now() { break }
+    @findings.push(run_experiment(workspace, experiment, @effort, @faults))
+  }
+
+  @was_interrupted = tasks.is_canceled()
+}
+
+fn run_experiment(
+  workspace: Workspace,
+  experiment: Experiment,
+  effort: Effort,
+  faults: [Fault],
+) -> Finding {
+  var storage = Storage(workspace, faults), finding = Finding { experiment }
+  storage.reset()
+
+  // The finding is filled in as the trials go, so what was seen before a failure still counts.
+  dispatch(edit storage, effort, edit finding) catch trouble {
+    finding.trouble = if tasks.is_canceled() {
+      "the survey was interrupted"
+    } else {
+      trouble.message
+    }
+
+    if trouble.violates is some(behavior) { finding.add_violation(behavior, trouble.message) }
+  }
+
+  finding
+}
+
+fn dispatch(edit storage: Storage, effort: Effort, edit finding: Finding) {
+  match finding.experiment {
+    :deletion => probes.deletion(edit storage, edit finding)
+    :file_sync => probes.file_sync(storage, edit finding)
+    :folder_sync => probes.folder_sync(storage, edit finding)
+    :timestamps => probes.timestamps(storage, effort, edit finding)
+    :holes => probes.holes(edit storage, edit finding)
+    :names => probes.names(edit storage, edit finding)
+    else => fail Trouble { message: "this experiment isn't built yet" }
+  }
+}
