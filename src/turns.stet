@@ -1,0 +1,120 @@
+// Judges a race from what each process noted down, with times from a clock that they all share.
+//
+// The shared file always stands for a counter, which begins at 0 and which each save adds 1 to. So
+// a load has to see at least the saves that ended before it began, and at most those that began
+// before it ended. That one rule covers every strategy.
+
+// In nanoseconds.
+pub data Span { start: Int, end: Int }
+
+// Spans that only touch don't overlap, so a coarse clock invents neither overlaps nor violations.
+fn Span.overlaps(self, other: Span) -> Bool { @start < other.end and other.start < @end }
+
+pub type Outcome =
+  | saved
+  | saw(Int)  // a load found this count
+  | missing   // a load found no file
+  | damaged   // a load found no whole value
+  | locked    // a lock was won, and then released
+  | refused   // a lock wasn't won
+
+// One thing that a process did.
+pub data Turn {
+  process: Int,
+  outcome: Outcome,
+  whole: Span,
+  contested: Span,     // the part that's under test, such as just the rename of a save
+  held: Span? = none,  // from after a lock was granted until before it was released
+}
+
+fn Turn.is_change(self) -> Bool { @outcome is :saved | :locked }
+
+// Two loads can't disturb each other, and nor can two turns of one process.
+fn Turn.races(self, other: Turn) -> Bool {
+  claim result == is_real_race(self, other)
+
+  @process != other.process
+    and (@is_change() or other.is_change())
+    and @contested.overlaps(other.contested)
+}
+
+spec fn is_real_race(a: Turn, b: Turn) -> Bool {
+  a.process != b.process
+    and (a.outcome is :saved | :locked or b.outcome is :saved | :locked)
+    and a.contested.start < b.contested.end
+    and b.contested.start < a.contested.end
+}
+
+// Counts pairs of turns that raced. A turn is in one pair at most, so a process that stalls through
+// a thousand of another's turns adds one overlap, and not a thousand.
+pub fn count_overlaps(turns: [Turn]) -> Size {
+  claim result <= turns.size
+  claim if result > 0 {
+    any a in turns {
+      any b in turns { is_real_race(a, b) }
+    }
+  }
+
+  var unpaired = List<Turn>(), pairs: Size = 0
+  for turn in turns.sorted_by(later => later.contested.start) {
+    invariant every earlier in unpaired { turns.has(earlier) }
+    invariant if pairs > 0 {
+      any a in turns {
+        any b in turns { is_real_race(a, b) }
+      }
+    }
+
+    unpaired.retain(earlier => earlier.contested.end > turn.contested.start)
+    if unpaired.find_where(earlier => earlier.races(turn)) is some(at) {
+      unpaired.remove(at)
+      pairs += 1
+    } else {
+      unpaired.push(turn)
+    }
+  }
+
+  pairs
+}
+
+pub table Symptom | description: Str {
+  shared_lock     | "two processes held the lock at once"
+  missing         | "a reader found no file"
+  damaged         | "a reader found a torn or empty value"
+  stale           | "a reader missed a save that had already finished"
+  invented        | "a reader saw a save that hadn't begun"
+}
+
+// Returns a symptom for each time that something went wrong. If a process broke off, pass false for
+// `has_every_save`, since a load may rightly have seen a save that no turn records.
+pub fn symptoms(turns: [Turn], has_every_save: Bool) -> List<Symptom> {
+  saves = turns.filter(turn => turn.outcome is :saved)
+  starts = saves.map(save => save.whole.start).sorted()
+  ends = saves.map(save => save.whole.end).sorted()
+  var found = List.filled(count_shared_holds(turns), Symptom.shared_lock)
+  for turn in turns {
+    match turn.outcome {
+      :missing => found.push(:missing)
+      :damaged => found.push(:damaged)
+      :saw(count) => if count < ends.partition_point(end => end < turn.whole.start) {
+        found.push(:stale)
+      } else if has_every_save
+          and count > starts.partition_point(start => start <= turn.whole.end) {
+        found.push(:invented)
+      }
+      :saved | :locked | :refused => {}
+    }
+  }
+
+  found
+}
+
+// Counts the holds that began while an earlier one was still going on.
+fn count_shared_holds(turns: [Turn]) -> Size {
+  var shared: Size = 0, free_at = Int.min_value()
+  for hold in turns.filter_map(turn => turn.held).sorted_by(span => (span.start, span.end)) {
+    if hold.start < free_at { shared += 1 }
+    free_at = max(free_at, hold.end)
+  }
+
+  shared
+}

@@ -1,0 +1,84 @@
+fn turn(process: Int, outcome: Outcome, start: Int, end: Int) -> Turn {
+  span = Span { start, end }
+  Turn {
+    process,
+    outcome,
+    whole: span,
+    contested: span,
+    held: if outcome is :locked { span } else { none },
+  }
+}
+
+test "turns that only touch, or that only read, didn't race" {
+  expect count_overlaps([]) == 0
+  expect count_overlaps([turn(0, :saved, 0, 5), turn(1, :saw(1), 5, 9)]) == 0
+  expect count_overlaps([turn(0, :saw(0), 0, 5), turn(1, :saw(0), 1, 9)]) == 0
+  expect count_overlaps([turn(1, :saw(1), 4, 9), turn(0, :saved, 0, 5)]) == 1
+}
+
+test "only the contested part of a turn can overlap" {
+  save = Turn { ..turn(0, :saved, 0, 100), contested: Span { start: 90, end: 100 } }
+  expect count_overlaps([save, turn(1, :saw(0), 10, 20)]) == 0
+}
+
+test "a stalled process is one overlap" {
+  reads = List.filled_by(1000, i => turn(1, :saw(0), 1 + 2 * i, 2 + 2 * i))
+  expect count_overlaps(reads + [turn(0, :saved, 0, 5000)]) == 1
+}
+
+test "a load during a save may see either count, and no other" {
+  saves = [turn(0, :saved, 0, 5), turn(0, :saved, 10, 20)]
+  expect symptoms(saves + [turn(1, :saw(each(1, 2)), 12, 14)], true) == []
+  expect symptoms(saves + [turn(1, :saw(0), 12, 14)], true) == [Symptom.stale]
+  expect symptoms(saves + [turn(1, :saw(3), 12, 14)], true) == [Symptom.invented]
+  expect symptoms(saves + [turn(1, :saw(3), 12, 14)], false) == []
+}
+
+// Few times and counts, so that ties are common.
+type Small = Int where 0 <= it <= 6
+type Kind = save | load | miss | tear | lock | refusal
+data Sketch { process: Small, kind: Kind, count: Small, start: Small, length: Small }
+
+fn Sketch.turn(self) -> Turn {
+  outcome: Outcome = match @kind {
+    :save => :saved
+    :load => :saw(@count)
+    :miss => :missing
+    :tear => :damaged
+    :lock => :locked
+    :refusal => :refused
+  }
+
+  turn(@process, outcome, 2 * @start, 2 * @start + @length)
+}
+
+test "the judge agrees with comparing every pair of turns" (sketches: List<Sketch>) {
+  turns = sketches.map(sketch => sketch.turn())
+  var stale = 0, invented = 0, has_race = false, has_shared_lock = false
+  for i, a in turns {
+    if a.outcome is :saw(count) {
+      if count < turns.count(b => b.outcome is :saved and b.whole.end < a.whole.start) {
+        stale += 1
+      }
+
+      if count > turns.count(b => b.outcome is :saved and b.whole.start <= a.whole.end) {
+        invented += 1
+      }
+    }
+
+    for b in turns[..i] {
+      if a.whole.start >= b.whole.end or b.whole.start >= a.whole.end { continue }
+      changes = [a, b].count(one => one.outcome is :saved | :locked)
+      if changes > 0 and a.process != b.process { has_race = true }
+      if a.outcome is :locked and b.outcome is :locked { has_shared_lock = true }
+    }
+  }
+
+  found = symptoms(turns, true)
+  expect (count_overlaps(turns) > 0) == has_race
+  expect found.has(:shared_lock) == has_shared_lock
+  expect found.count(one => one is :stale) == stale
+  expect found.count(one => one is :invented) == invented
+  expect found.count(one => one is :missing) == sketches.count(sketch => sketch.kind is :miss)
+  expect found.count(one => one is :damaged) == sketches.count(sketch => sketch.kind is :tear)
+}
