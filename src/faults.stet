@@ -10,7 +10,7 @@ pub table Fault     | exposed_by: Experiment | effect: Str {
   racy_create       | :create_race           | "Exclusive creation looks first and creates afterward."
   ignored_locks     | :flock_race            | "Every request for a lock is granted."
   stuck_locks       | :range_lock_kill       | "A lock outlives a holder that was killed."
-  stale_reads       | :visibility            | "Every second read of a file repeats the one before."
+  stale_reads       | :visibility            | "Every third read of a file repeats the one before."
   kill_loses_writes | :write_kill            | "Killing a writer empties its file."
   delete_truncates  | :deletion              | "Deleting a file empties it, even if it's open."
   refused_sync      | :file_sync             | "fsync fails."

@@ -8,6 +8,7 @@ import ./faults { Fault }
 import ./report
 import ./site
 import ./survey { Effort, Survey }
+import ./worker
 import ./workspace { Workspace }
 
 // How long a survey has to clean up and report after Ctrl-C.
@@ -17,6 +18,7 @@ const grace = 30s
 type Action =
   | survey(folder: cli.File, SurveyOptions)  // run the experiments in a folder, and report
   | clean(folder: cli.File)                  // remove what interrupted surveys left in a folder
+  | worker(folder: cli.File)                 // (internal) act as one of a survey's processes
 
 data SurveyOptions {
   only: List<Experiment>,  // run just this experiment
@@ -48,7 +50,7 @@ fn run_survey(folder: Path, options: SurveyOptions) -> u8 {
 
   chosen =
     Experiment.all.filter(experiment => options.only.is_empty() or options.only.has(experiment))
-  is_tidy = in_workspace(parent, scratch => survey.conduct(scratch, chosen))
+  is_tidy = in_workspace(parent, scratch => survey.conduct(folder, scratch, chosen))
   Console.print(report.render(survey).trim_end())
   if is_tidy { 0 } else { 2 }
 }
@@ -77,6 +79,10 @@ fn run(action: Action) -> u8 {
   match action {
     :survey(folder, options) => interruptibly(() => run_survey(folder.path(), options))
     :clean(folder) => clean(folder.path())
+    :worker(folder) => {
+      worker.serve(folder.path())
+      0
+    }
   }
 }
 

@@ -32,6 +32,7 @@ pub type Storage {
   workspace: read Workspace,
   pub readonly faults: List<Fault>,
   appends: Int = 0,
+  reads: Int = 0,
   stale_copies: Map<Name, List<u8>> = Map(),
 }
 
@@ -124,7 +125,8 @@ pub fn Storage.open_to_append(self, name: Name) -> File {
 
 // Reads the whole file with one call, so that any tearing is the file system's doing.
 pub fn Storage.read(edit self, file: File) -> List<u8> {
-  if @stale_copies.swap_remove(file.name) is some(stale) { return stale }
+  @reads += 1
+  if @reads % 3 == 0 and @stale_copies.get(file.name) is some(stale) { return stale }
   contents = file.read_at(0, file.metadata().size)
   if @faults.has(:stale_reads) { @stale_copies[file.name] = contents }
   contents

@@ -53,7 +53,8 @@ test "a sync that fails is a violation, unless the disk is full" {
 
 test "faults change what reaches the file, and what comes back" {
   with_storage([:lost_append, :split_writes, :stale_reads], storage => {
-    expect storage.read(storage.create(:main)) == []
+    file = storage.create(:main)
+    expect storage.read(file) == [] and storage.read(file) == []
     log = storage.open_to_append(:main)
     for number in 1..=6 { storage.append(log, "<{number}>") }
     expect storage.read_named(:main) == "".bytes

@@ -1,11 +1,14 @@
 // Runs experiments one after another, and keeps what they found.
 import tasks
 import ./catalog { Experiment }
+import ./crew { Launcher }
 import ./evidence { Finding }
 import ./faults { Fault }
+import ./handoffs
 import ./probes
 import ./site { Site }
 import ./storage { Storage, Trouble }
+import ./worker { Briefing }
 import ./workspace { Workspace }
 
 // Multiplies the number of trials. The largest would run for months.
@@ -20,26 +23,29 @@ pub data Survey {
   was_interrupted: Bool = false,
 }
 
-pub fn Survey.conduct(edit self, workspace: Workspace, experiments: [Experiment]) {
+// `folder` is the path of the folder that holds the workspace.
+pub fn Survey.conduct(edit self, folder: Path, workspace: Workspace, experiments: [Experiment]) {
+  launcher = Launcher { folder, briefing: Briefing { token: workspace.token, faults: @faults } }
   for experiment in experiments {
     if not tasks.yield_now() { break }
-    @findings.push(run_experiment(workspace, experiment, @effort, @faults))
+    var storage = Storage(workspace, @faults)
+    @findings.push(run_experiment(experiment, launcher, edit storage, @effort))
   }
 
   @was_interrupted = tasks.is_canceled()
 }
 
 fn run_experiment(
-  workspace: Workspace,
   experiment: Experiment,
+  launcher: Launcher,
+  edit storage: Storage,
   effort: Effort,
-  faults: [Fault],
 ) -> Finding {
-  var storage = Storage(workspace, faults), finding = Finding { experiment }
+  var finding = Finding { experiment }
   storage.reset()
 
   // The finding is filled in as the trials go, so what was seen before a failure still counts.
-  dispatch(edit storage, effort, edit finding) catch trouble {
+  dispatch(launcher, edit storage, effort, edit finding) catch trouble {
     finding.trouble = if tasks.is_canceled() {
       "the survey was interrupted"
     } else {
@@ -52,8 +58,9 @@ fn run_experiment(
   finding
 }
 
-fn dispatch(edit storage: Storage, effort: Effort, edit finding: Finding) {
+fn dispatch(launcher: Launcher, edit storage: Storage, effort: Effort, edit finding: Finding) {
   match finding.experiment {
+    :visibility => handoffs.visibility(launcher, edit storage, effort, edit finding)
     :deletion => probes.deletion(edit storage, edit finding)
     :file_sync => probes.file_sync(storage, edit finding)
     :folder_sync => probes.folder_sync(storage, edit finding)

@@ -1,0 +1,87 @@
+// Starts workers, talks to them and stops them.
+import exec { Exec }
+import json
+import net
+import streams
+import system
+import tasks
+import ./storage { Trouble }
+import ./worker { Briefing, Order, Reply }
+
+// Storage that takes longer than this over one order has hung.
+const reply_limit = 60s
+
+pub data Launcher { folder: Path, briefing: Briefing }
+
+pub type Worker {
+  child: exec.Child,
+  input: net.ConnId,
+  output: net.ConnId,
+  lines: streams.LineReader,
+}
+
+// Runs `work` with `count` workers that are ready. However it ends, they're stopped and waited for,
+// so that none writes to the workspace while it's being swept.
+pub fn Launcher.with_workers(self, count: Size, work: fn(edit [Worker]) fails Trouble) {
+  var workers = List<Worker>(), failure: Trouble? = none
+  {
+    for _ in 0..count { workers.push(@start()) }
+    for edit worker in workers { worker.tell(json.encode(@briefing)) }
+    for edit worker in workers { _ = worker.receive() }
+    work(edit workers)
+  } catch trouble {
+    failure = trouble
+  }
+
+  for worker in workers { _ = exec.stop(worker.child, :kill, 0s) }
+  if failure is some(trouble) { fail trouble }
+}
+
+fn Launcher.start(self) -> Worker {
+  options = exec.Start {
+    input: :pipe,
+    output: :pipe,
+    error: :inherit,
+    group: :new_group,  // Ctrl-C is for the survey, which then stops its workers.
+    input_permit: exec.any_input(),
+  }
+
+  child = match exec.start("/proc/self/exe worker -- {exec.any_argument(@folder)}", options) {
+    :started(started) => started
+    :not_runnable => fail Trouble { message: "a worker can't be run" }
+    :failed(cause) => fail Trouble { message: "a worker didn't start: {cause}" }
+  }
+
+  input = Exec.stream(child, :input) else panic("the input is a pipe")
+  output = Exec.stream(child, :output) else panic("the output is a pipe")
+  Worker { child, input, output, lines: streams.LineReader.new(system.no_limit) }
+}
+
+fn Worker.tell(self, line: Str) {
+  @input.add("{line}\n") catch e {
+    fail Trouble { message: "a worker couldn't be reached: {e}" }
+  }
+}
+
+pub fn Worker.send(self, order: Order) { @tell(json.encode(order)) }
+
+// Returns the next reply, or none once the worker has ended.
+fn Worker.next_reply(edit self) -> Reply? {
+  has_line = tasks.limit_waits(reply_limit, () => @output.next_line(edit @lines)) catch e {
+    fail Trouble { message: "a worker didn't answer: {e}" }
+  }
+
+  if not has_line { return none }
+  reply = json.decode<Reply>(@lines.line()) catch e { panic("a worker's reply is unreadable: {e}") }
+  if reply is :trouble(trouble) { fail trouble }
+  reply
+}
+
+pub fn Worker.receive(edit self) -> Reply {
+  @next_reply() else fail Trouble { message: "a worker ended unexpectedly" }
+}
+
+pub fn Worker.ask(edit self, order: Order) -> Reply {
+  @send(order)
+  @receive()
+}
