@@ -6,6 +6,7 @@ import ./evidence { Finding }
 import ./faults { Fault }
 import ./handoffs
 import ./probes
+import ./races
 import ./site { Site }
 import ./storage { Storage, Trouble }
 import ./worker { Briefing }
@@ -60,6 +61,13 @@ fn run_experiment(
 
 fn dispatch(launcher: Launcher, edit storage: Storage, effort: Effort, edit finding: Finding) {
   match finding.experiment {
+    :rename_race => races.run(:saving(:bare_rename), launcher, edit storage, effort, edit finding)
+    :overwrite_race =>
+      races.run(:saving(:bare_overwrite), launcher, edit storage, effort, edit finding)
+    :append_race => races.run(:saving(:bare_append), launcher, edit storage, effort, edit finding)
+    :create_race => races.run(:locking(:lock_file), launcher, edit storage, effort, edit finding)
+    :flock_race => races.run(:locking(:flock), launcher, edit storage, effort, edit finding)
+    :range_lock_race => races.run(:locking(:range), launcher, edit storage, effort, edit finding)
     :visibility => handoffs.visibility(launcher, edit storage, effort, edit finding)
     :deletion => probes.deletion(edit storage, edit finding)
     :file_sync => probes.file_sync(storage, edit finding)

@@ -4,17 +4,31 @@ import error
 import io
 import json { Json }
 import system
+import tasks
 import ./faults { Fault }
-import ./storage { File, Storage, Trouble }
+import ./protocols { Protocol }
+import ./records { Record }
+import ./storage { File, LockKind, Storage, Trouble }
+import ./turns { Span, Turn }
 import ./workspace { Token, Workspace }
+
+// These bound a round's memory, and the size of a journal.
+const max_turns = 20_000
+const max_appends = 300
 
 // The first line that a worker reads.
 pub data Briefing { token: Token, faults: List<Fault> }
 
 pub type Order =
-  | write(Text)  // overwrite the main file, and keep it open
+  | write(Text)                     // overwrite the main file, and keep it open
+  | race(Role, process: Int, Span)  // take turns from the span's start until its end
 
-pub type Reply = done | trouble(Trouble)
+pub type Role = save(Protocol) | load(Protocol) | contend(LockKind)
+
+pub type Reply = done | raced(Log) | trouble(Trouble)
+
+// The turns of a race, including those that came before any trouble.
+pub data Log { turns: List<Turn> = [], troubles: List<Trouble> = [] }
 
 pub Briefing is Json
 pub Order is Json
@@ -50,5 +64,44 @@ fn obey(order: Order, edit storage: Storage, edit holdings: Holdings) -> Reply {
       holdings.file = file
       :done
     }
+    :race(role, process, span) => {
+      var log = Log {}
+      race(role, process, span, edit storage, edit log.turns) catch trouble {
+        log.troubles.push(trouble)
+      }
+
+      :raced(log)
+    }
+  }
+}
+
+fn race(role: Role, process: Int, span: Span, edit storage: Storage, edit turns: List<Turn>) {
+  match role {
+    :save(protocol) => repeat(
+      span,
+      if protocol.is_log { max_appends } else { max_turns },
+      number => {
+        turns.push(protocol.save(edit storage, Record { writer: process, number }))
+      },
+    )
+    :load(protocol) =>
+      repeat(span, max_turns, _ => turns.push(protocol.load(edit storage, process)))
+    :contend(kind) => {
+      lock = storage.open_lock(kind)
+      repeat(span, max_turns, _ => {
+        turns.push(protocols.contend(storage, lock, process))
+        _ = tasks.sleep(10us)
+      })
+    }
+  }
+}
+
+// Takes turns numbered from 1, and at least one even if it starts late.
+fn repeat<E>(span: Span, most: Int, take_turn: fn(Int) fails E) {
+  // A sleep could overshoot by more than the whole race takes.
+  while protocols.now() < span.start {}
+  for number in 1..=most {
+    take_turn(number)
+    if protocols.now() >= span.end { break }
   }
 }

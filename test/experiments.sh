@@ -17,4 +17,33 @@ survey --only visibility --fault stale-reads
 reports 'Broke writes-visible .*'
 reports 'append-to-journal: refuted'
 
+for race in rename-race append-race create-race flock-race range-lock-race; do
+  survey --only "$race"
+  reports "$race: no violation"
+done
+
+survey --only rename-race --fault rename-gap
+reports 'Broke atomic-rename .* First, a reader found no file.'
+reports 'replace-by-rename: refuted'
+reports 'file-per-key: refuted'
+
+survey --only overwrite-race --only append-race --fault split-writes
+reports 'Broke atomic-overwrite .*'
+reports 'Broke atomic-append .* First, appends were torn or interleaved.'
+
+# A few lost appends outweigh thousands of good ones, and aren't taken for stale reads.
+survey --only append-race --fault lost-append
+reports 'append-to-journal: refuted'
+reports 'replace-by-rename: inconclusive'
+
+survey --only create-race --only flock-race --only range-lock-race --fault racy-create --fault ignored-locks
+for behavior in exclusive-create flock-excludes range-lock-excludes; do
+  reports "Broke $behavior .* First, two processes held the lock at once."
+done
+
+# The broken rename goes unseen when nobody overlaps it, and that must not count as a pass.
+survey --only rename-race --fault rename-gap --fault no-overlap
+reports 'rename-race: inconclusive'
+reports 'Trials: .*, overlaps: 0, .*'
+
 test -z "$(ls -A db)"

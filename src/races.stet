@@ -1,0 +1,158 @@
+// The experiments in which three processes run at once. Each round gives them a shared start and
+// end, and is judged from the turns that they bring back.
+import ./catalog { Behavior }
+import ./crew { Launcher, Worker }
+import ./evidence { Finding }
+import ./protocols { Protocol }
+import ./records
+import ./storage { LockKind, Storage, Trouble }
+import ./turns { Span, Symptom, Turn }
+import ./verdicts
+import ./worker { Log, Role }
+
+const racers = 3
+const min_rounds = 5
+
+// Time for the orders to arrive, so that everyone starts together.
+const head_start = 3ms
+
+// A round that brings few overlaps is followed by a longer one, which suits slow storage.
+const shortest_round = 30ms
+const longest_round = 1s
+const few_overlaps = 5
+
+// How long a race goes on trying for enough overlaps.
+const persistence = 5s
+
+pub type Race = saving(Protocol) | locking(LockKind)
+
+fn Race.role(self, process: Int) -> Role {
+  match self {
+    :saving(protocol) => if process < protocol.savers { :save(protocol) } else { :load(protocol) }
+    :locking(kind) => :contend(kind)
+  }
+}
+
+pub fn run(
+  race: Race,
+  launcher: Launcher,
+  edit storage: Storage,
+  effort: Int,
+  edit finding: Finding,
+) {
+  give_up_at = Clock.monotonic() + persistence * effort
+  launcher.with_workers(racers, workers => {
+    var rounds = 0, length = shortest_round
+    while rounds < min_rounds * effort
+        or (is_undecided(finding) and Clock.monotonic() < give_up_at) {
+      before = finding.telling
+      run_round(race, edit workers, edit storage, length, edit finding)
+      if finding.telling - before < few_overlaps { length = min(length * 2, longest_round) }
+      rounds += 1
+    }
+  })
+}
+
+fn is_undecided(finding: Finding) -> Bool {
+  not verdicts.is_conclusive(finding) and not finding.saw_broken(finding.experiment.tests)
+}
+
+fn run_round(
+  race: Race,
+  edit workers: [Worker],
+  edit storage: Storage,
+  length: Duration,
+  edit finding: Finding,
+) {
+  storage.reset()
+  match race {
+    :saving(protocol) => protocol.prepare(storage)
+    :locking(:flock | :range) => { _ = storage.create(:lock) }
+    :locking(:lock_file) => {}
+  }
+
+  var log = gather(race, edit workers, length, in_turn: storage.faults.has(:no_overlap))
+  var flaws = List<records.Flaw>()
+  if race is :saving(protocol) and log.troubles.is_empty() {
+    flaws = inspect(protocol, edit storage, edit log.turns) catch trouble {
+      log.troubles.push(trouble)
+      []
+    }
+  }
+
+  judge(race, log, flaws, edit finding)
+  if log.troubles.first() is some(first) { fail Trouble { message: first.message } }
+}
+
+// A worker that's lost doesn't stop the others' turns from being collected.
+fn gather(race: Race, edit workers: [Worker], length: Duration, in_turn: Bool) -> Log {
+  var all = Log {}
+  batch = if in_turn { 1 } else { racers }
+  for first in 0..racers by batch {
+    start = protocols.now() + head_start.micros() * 1000
+    span = Span { start, end: start + length.micros() * 1000 }
+    for process in first..first + batch {
+      workers[process].send(:race(race.role(process), process, span)) catch trouble {
+        all.troubles.push(trouble)
+      }
+    }
+
+    for edit worker in workers[first..first + batch] {
+      reply = worker.receive() catch trouble { :raced(Log { troubles: [trouble] }) }
+      :raced(log) = reply else panic("a race is answered with a log")
+      all.turns.extend(log.turns)
+      all.troubles.extend(log.troubles)
+    }
+  }
+
+  all
+}
+
+// Loads once more when everyone has stopped, and audits a journal record by record.
+fn inspect(
+  protocol: Protocol,
+  edit storage: Storage,
+  edit turns: List<Turn>,
+) -> List<records.Flaw> {
+  turns.push(protocol.load(edit storage, racers))
+  if not protocol.is_log { return [] }
+  contents = storage.read_named(:main) else fail Trouble { message: "the journal disappeared" }
+  appended = List.filled_by(protocol.savers, process => {
+    Size(turns.count(turn => turn.process == process and turn.outcome is :saved))
+  })
+
+  records.scan(contents).flaws(appended)
+}
+
+fn judge(race: Race, log: Log, flaws: [records.Flaw], edit finding: Finding) {
+  finding.add_trials(log.turns.size, turns.count_overlaps(log.turns))
+  found = turns.symptoms(log.turns, has_every_save: log.troubles.is_empty())
+  for flaw in flaws {
+    finding.add_violation(:atomic_append, flaw.description, flaw.count)
+  }
+
+  // A shared lock loses updates and a flawed journal loses records. Neither is a stale read.
+  is_explained = found.has(:shared_lock) or not flaws.is_empty()
+  for symptom in Symptom.all {
+    count = found.count(one => one == symptom)
+    if count == 0 { continue }
+    if cause(race, symptom, is_explained) is some(behavior) {
+      finding.add_violation(behavior, symptom.description, count)
+    }
+  }
+
+  for trouble in log.troubles {
+    if trouble.violates is some(behavior) { finding.add_violation(behavior, trouble.message) }
+  }
+}
+
+// The behavior that a symptom counts against, if it isn't the result of another.
+fn cause(race: Race, symptom: Symptom, is_explained: Bool) -> Behavior? {
+  match race {
+    :locking(kind) => kind.excludes
+    :saving(protocol) => match symptom {
+      :stale => if is_explained { none } else { :writes_visible }
+      :shared_lock | :missing | :damaged | :invented => protocol.keeps_whole
+    }
+  }
+}

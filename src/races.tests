@@ -1,0 +1,38 @@
+import ./catalog { Experiment }
+import ./turns { Outcome }
+
+fn turn(process: Int, outcome: Outcome, start: Int) -> Turn {
+  span = Span { start, end: start + 5 }
+  Turn { process, outcome, whole: span, contested: span }
+}
+
+fn blamed(
+  experiment: Experiment,
+  protocol: Protocol,
+  log: Log,
+  flaws: [records.Flaw] = [],
+) -> List<Behavior> {
+  var finding = Finding { experiment }
+  judge(:saving(protocol), log, flaws, edit finding)
+  finding.violations.map(violation => violation.behavior)
+}
+
+fn missed_save() -> Log { Log { turns: [turn(0, :saved, 0), turn(1, :saw(0), 10)] } }
+
+test "a stale read counts against visibility, unless the journal lost the record" {
+  expect blamed(:rename_race, :bare_rename, missed_save()) == [Behavior.writes_visible]
+  lost = records.Flaw { count: 1, description: "lost" }
+  expect blamed(:append_race, :bare_append, missed_save(), [lost]) == [Behavior.atomic_append]
+}
+
+test "what one process saw still counts when another breaks off" {
+  log = Log {
+    turns: [turn(1, :missing, 0), turn(1, :saw(7), 10)],
+    troubles: [
+      Trouble { message: "lost" },
+      Trouble { message: "stale", violates: :open_file_survives },
+    ],
+  }
+
+  expect blamed(:rename_race, :bare_rename, log) == [Behavior.atomic_rename, :open_file_survives]
+}
