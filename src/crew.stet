@@ -85,3 +85,18 @@ pub fn Worker.ask(edit self, order: Order) -> Reply {
   @send(order)
   @receive()
 }
+
+// Sends SIGKILL, waits for the process to be gone, and returns the replies that weren't read yet.
+pub fn Worker.kill(edit self) -> List<Reply> {
+  if Exec.signal(@child, :kill, false) is :failed(reason) {
+    fail Trouble { message: "a worker couldn't be killed: {reason}" }
+  }
+
+  var last_words = List<Reply>()
+  while @next_reply() is some(reply) { last_words.push(reply) }
+  if tasks.limit_waits(reply_limit, () => exec.wait_for_end(@child)) is not :killed(9) {
+    fail Trouble { message: "a worker didn't end by the kill" }
+  }
+
+  last_words
+}

@@ -298,6 +298,18 @@ pub fn Storage.try_lock(self, lock: Lock) -> Bool {
   true
 }
 
+// Returns false if the lock is still taken when `patience` runs out.
+pub fn Storage.wait_for_lock(self, lock: Lock, patience: Duration) -> Bool {
+  deadline = Clock.monotonic() + patience
+  loop {
+    // The last try comes after the deadline, so that a stall here isn't blamed on the lock.
+    is_last_try = Clock.monotonic() >= deadline
+    if @try_lock(lock) { return true }
+    if is_last_try { return false }
+    if tasks.sleep(20us) is not :woke { fail trouble("lock", :canceled) }
+  }
+}
+
 pub fn Storage.unlock(self, lock: Lock) {
   if @faults.has(:stuck_locks) { @remove(:ghost) }
   if not @set_lock(lock, :unlock) { fail trouble("unlock", :busy) }

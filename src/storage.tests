@@ -61,3 +61,13 @@ test "faults change what reaches the file, and what comes back" {
     expect storage.read_named(:main) == "<1><2><3><4><6>".bytes
   })
 }
+
+test "a wait for a lock gives up after its patience" {
+  with_storage([], storage => {
+    lock = storage.open_lock(:lock_file)
+    start = Clock.monotonic()
+    expect storage.wait_for_lock(lock, 5ms)
+    expect not storage.wait_for_lock(lock, 5ms)
+    expect Clock.monotonic() - start >= 5ms
+  })
+}

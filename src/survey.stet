@@ -5,6 +5,7 @@ import ./crew { Launcher }
 import ./evidence { Finding }
 import ./faults { Fault }
 import ./handoffs
+import ./kills
 import ./probes
 import ./races
 import ./site { Site }
@@ -68,6 +69,9 @@ fn dispatch(launcher: Launcher, edit storage: Storage, effort: Effort, edit find
     :create_race => races.run(:locking(:lock_file), launcher, edit storage, effort, edit finding)
     :flock_race => races.run(:locking(:flock), launcher, edit storage, effort, edit finding)
     :range_lock_race => races.run(:locking(:range), launcher, edit storage, effort, edit finding)
+    :flock_kill => kills.lock_holder(:flock, launcher, edit storage, effort, edit finding)
+    :range_lock_kill => kills.lock_holder(:range, launcher, edit storage, effort, edit finding)
+    :write_kill => kills.writer(launcher, edit storage, effort, edit finding)
     :visibility => handoffs.visibility(launcher, edit storage, effort, edit finding)
     :deletion => probes.deletion(edit storage, edit finding)
     :file_sync => probes.file_sync(storage, edit finding)

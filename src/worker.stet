@@ -8,7 +8,7 @@ import tasks
 import ./faults { Fault }
 import ./protocols { Protocol }
 import ./records { Record }
-import ./storage { File, LockKind, Storage, Trouble }
+import ./storage { File, Lock, LockKind, Storage, Trouble }
 import ./turns { Span, Turn }
 import ./workspace { Token, Workspace }
 
@@ -21,11 +21,12 @@ pub data Briefing { token: Token, faults: List<Fault> }
 
 pub type Order =
   | write(Text)                     // overwrite the main file, and keep it open
+  | lock(LockKind)                  // try for the lock, and keep it
   | race(Role, process: Int, Span)  // take turns from the span's start until its end
 
 pub type Role = save(Protocol) | load(Protocol) | contend(LockKind)
 
-pub type Reply = done | raced(Log) | trouble(Trouble)
+pub type Reply = done | refused | raced(Log) | trouble(Trouble)
 
 // The turns of a race, including those that came before any trouble.
 pub data Log { turns: List<Turn> = [], troubles: List<Trouble> = [] }
@@ -35,7 +36,7 @@ pub Order is Json
 pub Reply is Json
 
 // What a worker keeps open between orders, and so still has when it's killed.
-type Holdings { file: File? = none }
+type Holdings { file: File? = none, lock: Lock? = none }
 
 pub fn serve(folder: Path) {
   var input = io.stdin(), holdings = Holdings {}
@@ -62,6 +63,12 @@ fn obey(order: Order, edit storage: Storage, edit holdings: Holdings) -> Reply {
       file = holdings.file.take() else storage.open_to_write(:main)
       storage.write(file, 0, text)
       holdings.file = file
+      :done
+    }
+    :lock(kind) => {
+      lock = storage.open_lock(kind)
+      if not storage.try_lock(lock) { return :refused }
+      holdings.lock = lock
       :done
     }
     :race(role, process, span) => {

@@ -46,4 +46,16 @@ survey --only rename-race --fault rename-gap --fault no-overlap
 reports 'rename-race: inconclusive'
 reports 'Trials: .*, overlaps: 0, .*'
 
+survey --only flock-kill --only range-lock-kill --only write-kill
+for kill in flock-kill range-lock-kill write-kill; do reports "$kill: no violation"; done
+
+survey --only flock-kill --only write-kill --fault stuck-locks --fault kill-loses-writes
+reports 'Broke flock-freed .*'
+reports 'Broke writes-survive-kill .*'
+
+# A lock that excludes nobody can't show whether a kill frees it.
+survey --only flock-kill --fault ignored-locks
+reports 'VIOLATED +flock-excludes +see flock-kill'
+reports 'inconclusive +flock-freed +see flock-kill'
+
 test -z "$(ls -A db)"
