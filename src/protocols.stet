@@ -1,11 +1,12 @@
 // The ways of saving and loading the counter that turns.stet describes. The bare ones are single
-// calls, for the races that test one behavior.
+// calls, for the races that test one behavior, and the rest are whole strategies.
 import tasks
 import unix { Process }
 import ./catalog { Behavior }
 import ./records { Record }
-import ./storage { Lock, Storage }
+import ./storage { File, Lock, LockKind, Storage, Trouble }
 import ./turns { Outcome, Span, Turn }
+import ./workspace { Name }
 
 // Several pages, so that a value can tear between them.
 const value_bytes = 32 << 10
@@ -13,12 +14,21 @@ const value_bytes = 32 << 10
 // Below a sector, below a page, just over one, and over 64 KiB.
 const append_sizes: [records.RecordSize; 4] = [64, 1000, 4097, 70_000]
 
+// Storage that keeps a save or a load waiting this long for its lock has hung.
+const lock_patience = 30s
+
 // `savers` is how many processes save at once. `keeps_whole` is the behavior that's at fault if a
-// load finds no whole value.
-pub table Protocol | savers: Size | is_log: Bool | keeps_whole: Behavior {
-  bare_rename      | 1            | false        | :atomic_rename
-  bare_overwrite   | 1            | false        | :atomic_overwrite
-  bare_append      | 3            | true         | :atomic_append
+// load finds no whole value, and `rehearses` is the one that says that the whole strategy works.
+pub table Protocol | savers: Size | is_log: Bool | keeps_whole: Behavior
+    | rehearses: Behavior? = none | lock: LockKind? = none {
+  bare_rename    | 1 | false | :atomic_rename
+  bare_overwrite | 1 | false | :atomic_overwrite
+  bare_append    | 3 | true  | :atomic_append
+  replace        | 1 | false | :atomic_rename      | :replace_works
+  journal        | 2 | true  | :atomic_append      | :journal_works
+  flock_update   | 2 | false | :flock_update_works | :flock_update_works | :flock
+  range_update   | 2 | false | :range_update_works | :range_update_works | :range
+  rewrite        | 1 | false | :rewrite_works      | :rewrite_works
 }
 
 // The time in nanoseconds, which is the same for every process.
@@ -36,10 +46,15 @@ pub fn Protocol.prepare(self, storage: Storage) {
     :main,
     if @is_log { [] } else { Record { writer: 0, number: 0 }.encode(value_bytes) },
   )
+  if @lock is not none {
+    _ = storage.create(:lock)
+    _ = storage.create(:undo)
+  }
 }
 
-// Adds 1 to the count. `record` has the process, and which of its saves this is, from 1.
-pub fn Protocol.save(self, edit storage: Storage, record: Record) -> Turn {
+// Adds 1 to the count. `record` has the process, and which of its saves this is, from 1. A strategy
+// calls `between` at each point where its work is partly done, so that it can be killed there.
+pub fn Protocol.save(self, edit storage: Storage, record: Record, between: fn()) -> Turn {
   start = now()
   contested = match self {
     :bare_rename => {
@@ -54,9 +69,114 @@ pub fn Protocol.save(self, edit storage: Storage, record: Record) -> Turn {
       (file, value) = (storage.open_to_append(:main), entry(record))
       timed(() => storage.append(file, value))
     }
+    :replace => replace_by_rename(storage, record, between)
+    :journal => add_to_journal(edit storage, record, between)
+    :rewrite => truncate_and_rewrite(storage, record, between)
+    :flock_update | :range_update => {
+      kind = @lock else panic("an update has a lock")
+      return under_lock(
+        edit storage,
+        kind,
+        record.writer,
+        locked => update(edit locked, record.writer, between),
+      )
+    }
   }
 
   Turn { process: record.writer, outcome: :saved, whole: Span { start, end: now() }, contested }
+}
+
+// A real save often takes several writes, so this one does too.
+fn write_and_sync(storage: Storage, file: File, record: Record, between: fn()) {
+  value = record.encode(value_bytes)
+  half = value_bytes / 2
+  storage.write(file, 0, value[..half])
+  between()
+  storage.write(file, half, value[half..])
+  between()
+  storage.sync(file)
+}
+
+fn replace_by_rename(storage: Storage, record: Record, between: fn()) -> Span {
+  storage.remove(:draft)  // A killed save may have left one.
+  draft = storage.create(:draft)
+  between()
+  write_and_sync(storage, draft, record, between)
+  between()
+  renaming = timed(() => storage.rename(:draft, :main))
+  between()
+  storage.sync_folder()
+  renaming
+}
+
+fn add_to_journal(edit storage: Storage, record: Record, between: fn()) -> Span {
+  (file, value) = (storage.open_to_append(:main), entry(record))
+  appending = timed(() => storage.append(file, value))
+  between()
+  storage.sync(file)
+  appending
+}
+
+fn truncate_and_rewrite(storage: Storage, record: Record, between: fn()) -> Span {
+  file = storage.open_to_write(:main)
+  timed(() => {
+    file.resize(0)
+    between()
+    write_and_sync(storage, file, record, between)
+  })
+}
+
+fn update(edit storage: Storage, writer: Int, between: fn()) -> Outcome {
+  current = read_count(edit storage, :main)
+
+  // If a kill tore the main file, the undo copy is the only whole value, and mustn't be touched.
+  if current is :saw(number) {
+    write_and_sync(storage, storage.open_to_write(:undo), Record { writer, number }, between)
+    between()
+  }
+
+  recovered = or_undo_copy(edit storage, current)
+  :saw(count) = recovered else return recovered
+  write_and_sync(
+    storage,
+    storage.open_to_write(:main),
+    Record { writer, number: count + 1 },
+    between,
+  )
+  :saved
+}
+
+fn read_count(edit storage: Storage, name: Name) -> Outcome {
+  count_in(storage.read_named(name) else return :missing)
+}
+
+fn or_undo_copy(edit storage: Storage, main: Outcome) -> Outcome {
+  if main is :damaged { read_count(edit storage, :undo) } else { main }
+}
+
+fn under_lock(
+  edit storage: Storage,
+  kind: LockKind,
+  process: Int,
+  work: fn(edit Storage) -> Outcome fails Trouble,
+) -> Turn {
+  lock = storage.open_lock(kind)
+  start = now()
+  if not storage.wait_for_lock(lock, lock_patience) {
+    fail Trouble { message: "a lock wasn't granted in {lock_patience}" }
+  }
+
+  granted = now()
+  outcome = work(edit storage)
+  held = Span { start: granted, end: now() }
+  storage.unlock(lock)
+  Turn {
+    process,
+    outcome,
+    whole: Span { start, end: now() },
+    contested: Span { start, end: held.end },
+    held,
+  }
 }
 
 fn entry(record: Record) -> List<u8> {
@@ -64,6 +184,13 @@ fn entry(record: Record) -> List<u8> {
 }
 
 pub fn Protocol.load(self, edit storage: Storage, process: Int) -> Turn {
+  if @lock is some(kind) {
+    return under_lock(edit storage, kind, process, locked => {
+      main = read_count(edit locked, :main)
+      or_undo_copy(edit locked, main)
+    })
+  }
+
   start = now()
   opened = storage.open(:main)
   opening = Span { start, end: now() }

@@ -127,8 +127,9 @@ fn inspect(
 fn judge(race: Race, log: Log, flaws: [records.Flaw], edit finding: Finding) {
   finding.add_trials(log.turns.size, turns.count_overlaps(log.turns))
   found = turns.symptoms(log.turns, has_every_save: log.troubles.is_empty())
+  rehearsed = if race is :saving(protocol) { protocol.rehearses } else { none }
   for flaw in flaws {
-    finding.add_violation(:atomic_append, flaw.description, flaw.count)
+    charge(edit finding, [:atomic_append, rehearsed], flaw.description, flaw.count)
   }
 
   // A shared lock loses updates and a flawed journal loses records. Neither is a stale read.
@@ -136,13 +137,24 @@ fn judge(race: Race, log: Log, flaws: [records.Flaw], edit finding: Finding) {
   for symptom in Symptom.all {
     count = found.count(one => one == symptom)
     if count == 0 { continue }
-    if cause(race, symptom, is_explained) is some(behavior) {
-      finding.add_violation(behavior, symptom.description, count)
-    }
+    charge(
+      edit finding,
+      [cause(race, symptom, is_explained), rehearsed],
+      symptom.description,
+      count,
+    )
   }
 
   for trouble in log.troubles {
     if trouble.violates is some(behavior) { finding.add_violation(behavior, trouble.message) }
+  }
+}
+
+// What goes wrong in a rehearsal counts against the strategy, and also against the behavior behind
+// it, which other strategies may rely on.
+fn charge(edit finding: Finding, behaviors: [Behavior?], example: Str, count: Int) {
+  for behavior in Behavior.all {
+    if behaviors.has(behavior) { finding.add_violation(behavior, example, count) }
   }
 }
 
@@ -152,7 +164,8 @@ fn cause(race: Race, symptom: Symptom, is_explained: Bool) -> Behavior? {
     :locking(kind) => kind.excludes
     :saving(protocol) => match symptom {
       :stale => if is_explained { none } else { :writes_visible }
-      :shared_lock | :missing | :damaged | :invented => protocol.keeps_whole
+      :shared_lock => protocol.lock?.excludes
+      :missing | :damaged | :invented => protocol.keeps_whole
     }
   }
 }

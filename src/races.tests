@@ -36,3 +36,18 @@ test "what one process saw still counts when another breaks off" {
 
   expect blamed(:rename_race, :bare_rename, log) == [Behavior.atomic_rename, :open_file_survives]
 }
+
+test "a rehearsal's failure counts against its cause too" {
+  expect blamed(:replace_race, :replace, missed_save()) == [Behavior.writes_visible, :replace_works]
+  expect blamed(:replace_race, :replace, Log { turns: [turn(1, :missing, 0)] })
+    == [Behavior.atomic_rename, :replace_works]
+  expect blamed(:rewrite_race, :rewrite, Log { turns: [turn(1, :damaged, 0)] })
+    == [Behavior.rewrite_works]
+}
+
+test "an update that's lost under a shared lock is the lock's fault" {
+  var log = missed_save()
+  for edit one in log.turns { one.held = Span { start: 0, end: 20 } }
+  expect blamed(:range_update_race, :range_update, log)
+    == [Behavior.range_lock_excludes, :range_update_works]
+}

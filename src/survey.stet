@@ -79,6 +79,13 @@ fn dispatch(launcher: Launcher, edit storage: Storage, effort: Effort, edit find
     :timestamps => probes.timestamps(storage, effort, edit finding)
     :holes => probes.holes(edit storage, edit finding)
     :names => probes.names(edit storage, edit finding)
+    :replace_race => races.run(:saving(:replace), launcher, edit storage, effort, edit finding)
+    :journal_race => races.run(:saving(:journal), launcher, edit storage, effort, edit finding)
+    :flock_update_race =>
+      races.run(:saving(:flock_update), launcher, edit storage, effort, edit finding)
+    :range_update_race =>
+      races.run(:saving(:range_update), launcher, edit storage, effort, edit finding)
+    :rewrite_race => races.run(:saving(:rewrite), launcher, edit storage, effort, edit finding)
     else => fail Trouble { message: "this experiment isn't built yet" }
   }
 }

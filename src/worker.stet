@@ -14,7 +14,10 @@ import ./workspace { Token, Workspace }
 
 // These bound a round's memory, and the size of a journal.
 const max_turns = 20_000
-const max_appends = 300
+
+fn max_saves(protocol: Protocol) -> Int {
+  if protocol.is_log { 300 } else { max_turns }
+}
 
 // The first line that a worker reads.
 pub data Briefing { token: Token, faults: List<Fault> }
@@ -84,15 +87,14 @@ fn obey(order: Order, edit storage: Storage, edit holdings: Holdings) -> Reply {
 
 fn race(role: Role, process: Int, span: Span, edit storage: Storage, edit turns: List<Turn>) {
   match role {
-    :save(protocol) => repeat(
-      span,
-      if protocol.is_log { max_appends } else { max_turns },
-      number => {
-        turns.push(protocol.save(edit storage, Record { writer: process, number }))
-      },
-    )
-    :load(protocol) =>
-      repeat(span, max_turns, _ => turns.push(protocol.load(edit storage, process)))
+    :save(protocol) => repeat(span, max_saves(protocol), number => {
+      turns.push(protocol.save(edit storage, Record { writer: process, number }, () => {}))
+      give_way(protocol)
+    })
+    :load(protocol) => repeat(span, max_turns, _ => {
+      turns.push(protocol.load(edit storage, process))
+      give_way(protocol)
+    })
     :contend(kind) => {
       lock = storage.open_lock(kind)
       repeat(span, max_turns, _ => {
@@ -101,6 +103,11 @@ fn race(role: Role, process: Int, span: Span, edit storage: Storage, edit turns:
       })
     }
   }
+}
+
+// Locks aren't fair, so a process that came straight back could starve the others.
+fn give_way(protocol: Protocol) {
+  if protocol.lock is not none { _ = tasks.sleep(100us) }
 }
 
 // Takes turns numbered from 1, and at least one even if it starts late.

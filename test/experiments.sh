@@ -58,4 +58,21 @@ survey --only flock-kill --fault ignored-locks
 reports 'VIOLATED +flock-excludes +see flock-kill'
 reports 'inconclusive +flock-freed +see flock-kill'
 
+for race in replace-race journal-race flock-update-race range-update-race; do
+  survey --only "$race"
+  reports "$race: no violation"
+done
+
+survey --only rewrite-race
+reports 'truncate-and-rewrite: refuted'
+
+# What a rehearsal sees counts against other strategies that rely on the same behavior, and no more.
+survey --only journal-race --fault stale-reads
+reports 'VIOLATED +writes-visible +see journal-race'
+reports 'replace-by-rename: refuted'
+survey --only flock-update-race --fault ignored-locks
+reports 'VIOLATED +flock-excludes +see flock-update-race'
+reports 'cache-by-mtime: refuted'
+reports 'replace-by-rename: inconclusive'
+
 test -z "$(ls -A db)"
