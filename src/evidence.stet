@@ -42,6 +42,14 @@ pub fn Finding.add_violation(edit self, behavior: Behavior, example: Str, count:
   }
 }
 
+// What goes wrong in a rehearsal counts against the strategy, and also against the behavior behind
+// it, which other strategies may rely on. A behavior that's listed twice is charged once.
+pub fn Finding.charge(edit self, behaviors: [Behavior?], example: Str, count: Positive = 1) {
+  for behavior in Behavior.all {
+    if behaviors.has(behavior) { @add_violation(behavior, example, count) }
+  }
+}
+
 // Counts one telling trial of the experiment's own behavior, which went wrong unless `is_right`.
 pub fn Finding.check(edit self, is_right: Bool, otherwise: Str) {
   @add_trials(1, 1)

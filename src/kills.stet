@@ -1,10 +1,17 @@
 // The experiments that kill a process with SIGKILL. The kernel and its cache live on, so these show
 // what a crash of the program does, and nothing more.
-import ./crew { Launcher }
+import tasks
+import ./catalog { Behavior }
+import ./crew { Launcher, Worker }
 import ./evidence { Finding }
+import ./protocols { Protocol }
+import ./records { Record }
 import ./storage { LockKind, Storage, Trouble }
+import ./turns { Outcome }
+import ./worker { Reply }
 
 const kills = 8
+const random_kills = 16
 
 // As the behaviors flock_freed and range_lock_freed state.
 const release_limit = 2s
@@ -56,4 +63,124 @@ pub fn writer(launcher: Launcher, edit storage: Storage, effort: Int, edit findi
       "a finished write was gone after the kill",
     )
   }
+}
+
+// How far a writer had got when it died, by its own last words.
+data Progress { saved: Int = 0, is_mid_save: Bool = false }
+
+fn Progress.note(edit self, reply: Reply) {
+  if reply is :saved { @saved += 1 }
+  @is_mid_save = reply is :began | :paused
+}
+
+// Kills a writer at each step of its first two saves, and then at random moments, which can also
+// fall inside a call.
+pub fn rehearse(
+  protocol: Protocol,
+  launcher: Launcher,
+  edit storage: Storage,
+  effort: Int,
+  edit finding: Finding,
+) {
+  var step = 1
+  while kill_and_recover(protocol, step, launcher, edit storage, edit finding).saved < 2 {
+    step += 1
+  }
+
+  for _ in 0..random_kills * effort {
+    _ = kill_and_recover(protocol, none, launcher, edit storage, edit finding)
+  }
+}
+
+fn kill_and_recover(
+  protocol: Protocol,
+  at_step: Int?,
+  launcher: Launcher,
+  edit storage: Storage,
+  edit finding: Finding,
+) -> Progress {
+  storage.reset()
+  protocol.prepare(storage)
+  var progress = Progress {}
+  launcher.with_workers(1, workers => {
+    workers[0].send(:save_until_killed(protocol, at_step))
+    if at_step is none {
+      await_random_moment(edit workers[0], edit progress)
+    } else {
+      await_reply(:paused, edit workers[0], edit progress)
+    }
+
+    for reply in workers[0].kill() { progress.note(reply) }
+  })
+
+  storage.after_kill()
+  finding.add_trials(1, if progress.is_mid_save { 1 } else { 0 })
+  recover(protocol, progress, edit storage, edit finding)
+  progress
+}
+
+fn await_reply(wanted: Reply, edit worker: Worker, edit progress: Progress) {
+  loop {
+    reply = worker.receive()
+    progress.note(reply)
+    if reply == wanted { return }
+  }
+}
+
+// Times the first save, and then waits for up to twice as long.
+fn await_random_moment(edit worker: Worker, edit progress: Progress) {
+  start = Clock.monotonic()
+  await_reply(:saved, edit worker, edit progress)
+  _ = tasks.sleep((Clock.monotonic() - start) * Random.below(2000) / 1000)
+}
+
+// Does what a restarted program would: loads, saves, and loads again.
+fn recover(protocol: Protocol, progress: Progress, edit storage: Storage, edit finding: Finding) {
+  if protocol.lock is some(kind) {
+    lock = storage.open_lock(kind)
+    if not storage.wait_for_lock(lock, release_limit) {
+      message = "a lock was still held {release_limit} after its holder was killed"
+      finding.charge([protocol.rehearses, kind.freed_by_kill], message)
+      fail Trouble { message: "there's no way to recover without the lock" }
+    }
+
+    storage.unlock(lock)
+  }
+
+  loaded = protocol.load(edit storage, 1).outcome
+  if harm(protocol, progress, loaded) is some((cause, description)) {
+    return finding.charge([protocol.rehearses, cause], description)
+  }
+
+  :saw(count) = loaded else panic("any other outcome is harm")
+  _ = protocol.save(edit storage, Record { writer: 1, number: count + 1 }, () => {})
+  if protocol.load(edit storage, 1).outcome != :saw(count + 1) {
+    finding.charge([protocol.rehearses], "the first save after a kill didn't read back")
+  }
+}
+
+// What's wrong with the value that a kill left, and the behavior at fault if that can be told.
+fn harm(protocol: Protocol, progress: Progress, loaded: Outcome) -> (Behavior?, Str)? {
+  // Every finished save has to be there, and the one that was under way may be.
+  claim (result is none)
+    == (loaded is :saw(count)
+      and (count == progress.saved or (progress.is_mid_save and count == progress.saved + 1)))
+
+  match loaded {
+    :saw(count) if count < progress.saved =>
+      (:writes_survive_kill, "a finished save was gone after a kill")
+    :saw(count) if count == progress.saved => none
+    :saw(count) if progress.is_mid_save and count - 1 == progress.saved => none
+    :saw(_) => (none, "a kill left a save that hadn't begun")
+    :missing => (protocol.keeps_whole, "a kill left no file")
+    else => (none, "a kill left a torn or empty value")
+  }
+}
+
+test "a kill that fell between saves isn't mid-save" {
+  var progress = Progress {}
+  for reply in [Reply.began, :saved, :began, :paused] { progress.note(reply) }
+  expect progress == Progress { saved: 1, is_mid_save: true }
+  progress.note(:saved)
+  expect progress == Progress { saved: 2, is_mid_save: false }
 }

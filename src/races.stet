@@ -129,7 +129,7 @@ fn judge(race: Race, log: Log, flaws: [records.Flaw], edit finding: Finding) {
   found = turns.symptoms(log.turns, has_every_save: log.troubles.is_empty())
   rehearsed = if race is :saving(protocol) { protocol.rehearses } else { none }
   for flaw in flaws {
-    charge(edit finding, [:atomic_append, rehearsed], flaw.description, flaw.count)
+    finding.charge([:atomic_append, rehearsed], flaw.description, flaw.count)
   }
 
   // A shared lock loses updates and a flawed journal loses records. Neither is a stale read.
@@ -137,24 +137,11 @@ fn judge(race: Race, log: Log, flaws: [records.Flaw], edit finding: Finding) {
   for symptom in Symptom.all {
     count = found.count(one => one == symptom)
     if count == 0 { continue }
-    charge(
-      edit finding,
-      [cause(race, symptom, is_explained), rehearsed],
-      symptom.description,
-      count,
-    )
+    finding.charge([cause(race, symptom, is_explained), rehearsed], symptom.description, count)
   }
 
   for trouble in log.troubles {
     if trouble.violates is some(behavior) { finding.add_violation(behavior, trouble.message) }
-  }
-}
-
-// What goes wrong in a rehearsal counts against the strategy, and also against the behavior behind
-// it, which other strategies may rely on.
-fn charge(edit finding: Finding, behaviors: [Behavior?], example: Str, count: Int) {
-  for behavior in Behavior.all {
-    if behaviors.has(behavior) { finding.add_violation(behavior, example, count) }
   }
 }
 

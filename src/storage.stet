@@ -18,10 +18,10 @@ const copy_chunk_bytes = 1 << 20
 pub data Trouble { message: Text, violates: Behavior? = none }
 
 // `lock_file` is a name that's created exclusively, and deleted to release it.
-pub table LockKind | excludes: Behavior {
-  flock            | :flock_excludes
-  range            | :range_lock_excludes
-  lock_file        | :exclusive_create
+pub table LockKind | excludes: Behavior   | freed_by_kill: Behavior? {
+  flock            | :flock_excludes      | :flock_freed
+  range            | :range_lock_excludes | :range_lock_freed
+  lock_file        | :exclusive_create    | none
 }
 
 pub type File { name: Name, handle: OpenFile }

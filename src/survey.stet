@@ -1,15 +1,16 @@
 // Runs experiments one after another, and keeps what they found.
 import tasks
-import ./catalog { Experiment }
+import ./catalog { Behavior, Experiment, Method }
 import ./crew { Launcher }
 import ./evidence { Finding }
 import ./faults { Fault }
 import ./handoffs
 import ./kills
 import ./probes
+import ./protocols { Protocol }
 import ./races
 import ./site { Site }
-import ./storage { Storage, Trouble }
+import ./storage { LockKind, Storage }
 import ./worker { Briefing }
 import ./workspace { Workspace }
 
@@ -61,17 +62,11 @@ fn run_experiment(
 }
 
 fn dispatch(launcher: Launcher, edit storage: Storage, effort: Effort, edit finding: Finding) {
-  match finding.experiment {
-    :rename_race => races.run(:saving(:bare_rename), launcher, edit storage, effort, edit finding)
-    :overwrite_race =>
-      races.run(:saving(:bare_overwrite), launcher, edit storage, effort, edit finding)
-    :append_race => races.run(:saving(:bare_append), launcher, edit storage, effort, edit finding)
-    :create_race => races.run(:locking(:lock_file), launcher, edit storage, effort, edit finding)
-    :flock_race => races.run(:locking(:flock), launcher, edit storage, effort, edit finding)
-    :range_lock_race => races.run(:locking(:range), launcher, edit storage, effort, edit finding)
-    :flock_kill => kills.lock_holder(:flock, launcher, edit storage, effort, edit finding)
-    :range_lock_kill => kills.lock_holder(:range, launcher, edit storage, effort, edit finding)
-    :write_kill => kills.writer(launcher, edit storage, effort, edit finding)
+  match plan(finding.experiment) {
+    :race(race) => races.run(race, launcher, edit storage, effort, edit finding)
+    :kill_holder(kind) => kills.lock_holder(kind, launcher, edit storage, effort, edit finding)
+    :kill_saver(protocol) => kills.rehearse(protocol, launcher, edit storage, effort, edit finding)
+    :kill_writer => kills.writer(launcher, edit storage, effort, edit finding)
     :visibility => handoffs.visibility(launcher, edit storage, effort, edit finding)
     :deletion => probes.deletion(edit storage, edit finding)
     :file_sync => probes.file_sync(storage, edit finding)
@@ -79,13 +74,61 @@ fn dispatch(launcher: Launcher, edit storage: Storage, effort: Effort, edit find
     :timestamps => probes.timestamps(storage, effort, edit finding)
     :holes => probes.holes(edit storage, edit finding)
     :names => probes.names(edit storage, edit finding)
-    :replace_race => races.run(:saving(:replace), launcher, edit storage, effort, edit finding)
-    :journal_race => races.run(:saving(:journal), launcher, edit storage, effort, edit finding)
-    :flock_update_race =>
-      races.run(:saving(:flock_update), launcher, edit storage, effort, edit finding)
-    :range_update_race =>
-      races.run(:saving(:range_update), launcher, edit storage, effort, edit finding)
-    :rewrite_race => races.run(:saving(:rewrite), launcher, edit storage, effort, edit finding)
-    else => fail Trouble { message: "this experiment isn't built yet" }
   }
+}
+
+type Plan =
+  | race(races.Race)
+  | kill_holder(LockKind)
+  | kill_saver(Protocol)
+  | kill_writer
+  | visibility
+  | deletion
+  | file_sync
+  | folder_sync
+  | timestamps
+  | holes
+  | names
+
+table plan(experiment: Experiment) -> Plan {
+  :rename_race       => :race(:saving(:bare_rename))
+  :overwrite_race    => :race(:saving(:bare_overwrite))
+  :append_race       => :race(:saving(:bare_append))
+  :create_race       => :race(:locking(:lock_file))
+  :flock_race        => :race(:locking(:flock))
+  :range_lock_race   => :race(:locking(:range))
+  :flock_kill        => :kill_holder(:flock)
+  :range_lock_kill   => :kill_holder(:range)
+  :write_kill        => :kill_writer
+  :visibility        => :visibility
+  :deletion          => :deletion
+  :file_sync         => :file_sync
+  :folder_sync       => :folder_sync
+  :timestamps        => :timestamps
+  :holes             => :holes
+  :names             => :names
+  :replace_race      => :race(:saving(:replace))
+  :replace_kill      => :kill_saver(:replace)
+  :journal_race      => :race(:saving(:journal))
+  :journal_kill      => :kill_saver(:journal)
+  :flock_update_race => :race(:saving(:flock_update))
+  :flock_update_kill => :kill_saver(:flock_update)
+  :range_update_race => :race(:saving(:range_update))
+  :range_update_kill => :kill_saver(:range_update)
+  :rewrite_race      => :race(:saving(:rewrite))
+  :rewrite_kill      => :kill_saver(:rewrite)
+}
+
+test "each experiment's plan is about the behavior that it's said to test" {
+  experiment = each(Experiment.all)
+  about: (Method, Behavior?) = match plan(experiment) {
+    :race(:saving(protocol)) => (:race, protocol.rehearses else protocol.keeps_whole)
+    :race(:locking(kind)) => (:race, kind.excludes)
+    :kill_holder(kind) => (:kill, kind.freed_by_kill)
+    :kill_saver(protocol) => (:kill, protocol.rehearses)
+    :kill_writer => (:kill, :writes_survive_kill)
+    else => (:probe, experiment.tests)
+  }
+
+  expect about == (experiment.method, some(experiment.tests))
 }

@@ -23,13 +23,21 @@ fn max_saves(protocol: Protocol) -> Int {
 pub data Briefing { token: Token, faults: List<Fault> }
 
 pub type Order =
-  | write(Text)                     // overwrite the main file, and keep it open
-  | lock(LockKind)                  // try for the lock, and keep it
-  | race(Role, process: Int, Span)  // take turns from the span's start until its end
+  | write(Text)                                  // overwrite the main file, and keep it open
+  | lock(LockKind)                               // try for the lock, and keep it
+  | race(Role, process: Int, Span)               // take turns from the span's start until its end
+  | save_until_killed(Protocol, pause_at: Int?)  // and stop for good at that step, counting from 1
 
 pub type Role = save(Protocol) | load(Protocol) | contend(LockKind)
 
-pub type Reply = done | refused | raced(Log) | trouble(Trouble)
+pub type Reply =
+  | done
+  | refused
+  | raced(Log)
+  | began   // a save has begun
+  | saved   // a save has finished
+  | paused  // a save has stopped partway
+  | trouble(Trouble)
 
 // The turns of a race, including those that came before any trouble.
 pub data Log { turns: List<Turn> = [], troubles: List<Trouble> = [] }
@@ -82,6 +90,33 @@ fn obey(order: Order, edit storage: Storage, edit holdings: Holdings) -> Reply {
 
       :raced(log)
     }
+    :save_until_killed(protocol, pause_at) => {
+      save_until_killed(protocol, pause_at, edit storage)
+      :done
+    }
+  }
+}
+
+fn save_until_killed(protocol: Protocol, pause_at: Int?, edit storage: Storage) {
+  var steps = 0
+  for number in 1..=max_saves(protocol) {
+    send(:began)
+    turn = protocol.save(edit storage, Record { writer: 0, number }, () => {
+      steps += 1
+      if pause_at == steps {
+        send(:paused)
+        _ = tasks.sleep(forever)
+      }
+    })
+
+    if turn.outcome is not :saved {
+      fail Trouble {
+        message: "a lone writer couldn't read its own save",
+        violates: protocol.rehearses,
+      }
+    }
+
+    send(:saved)
   }
 }
 

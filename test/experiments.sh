@@ -75,4 +75,18 @@ reports 'VIOLATED +flock-excludes +see flock-update-race'
 reports 'cache-by-mtime: refuted'
 reports 'replace-by-rename: inconclusive'
 
+survey --only replace-kill --only journal-kill --only flock-update-kill --fault kill-loses-writes
+reports 'VIOLATED +writes-survive-kill +see journal-kill, flock-update-kill'
+reports 'Broke replace-works .* First, a kill left a torn or empty value.'
+survey --only range-update-kill --fault stuck-locks
+reports 'VIOLATED +range-lock-freed +see range-update-kill'
+
+# A whole survey of healthy storage. Whether cache-by-mtime is safe depends on the kernel.
+survey
+for strategy in replace-by-rename append-to-journal update-under-flock update-under-range-lock; do
+  reports "$strategy +supported +not tested"
+done
+reports 'truncate-and-rewrite +refuted +not tested'
+reports 'rewrite-kill: VIOLATION'
+
 test -z "$(ls -A db)"
