@@ -1,6 +1,8 @@
 // The command line. Each command returns its exit code.
 import cli
+import error
 import io
+import json
 import printf
 import sockets { Signals }
 import ./catalog { Experiment }
@@ -17,10 +19,12 @@ const grace = 30s
 // Experiments inside a folder, and reports which ways of saving data the evidence supports.
 type Action =
   | survey(folder: cli.File, SurveyOptions)  // run the experiments in a folder, and report
+  | show(survey: cli.File)                   // print the report of a saved survey
   | clean(folder: cli.File)                  // remove what interrupted surveys left in a folder
   | worker(folder: cli.File)                 // (internal) act as one of a survey's processes
 
 data SurveyOptions {
+  save: cli.File?,         // also save the evidence to this new file
   only: List<Experiment>,  // run just this experiment
   effort: Effort = 1,      // run N times as many trials
   fault: List<Fault>,      // inject this fault, to demonstrate a failure
@@ -40,6 +44,11 @@ fn in_workspace(parent: io.Folder, work: fn(Workspace)) -> Bool {
 }
 
 fn run_survey(folder: Path, options: SurveyOptions) -> u8 {
+  // The save would refuse it too, but only once the survey was over.
+  if options.save is some(file) and io.stat_no_follow(file.path()) is not none {
+    fail io.error(file.path(), :exists)
+  }
+
   parent = io.Folder.open_to_edit(folder)
   var survey = Survey {
     site: site.describe(parent, io.real_path(folder)),
@@ -51,8 +60,29 @@ fn run_survey(folder: Path, options: SurveyOptions) -> u8 {
   chosen =
     Experiment.all.filter(experiment => options.only.is_empty() or options.only.has(experiment))
   is_tidy = in_workspace(parent, scratch => survey.conduct(folder, scratch, chosen))
+  is_saved = if options.save is some(file) { save(survey, file.path()) } else { true }
   Console.print(report.render(survey).trim_end())
-  if is_tidy { 0 } else { 2 }
+  if is_tidy and is_saved { 0 } else { 2 }
+}
+
+fn save(survey: Survey, path: Path) -> Bool {
+  as_cleanup(() => io.save_new(path, json.pretty(json.encode(survey)) + "\n")) catch e {
+    io.print_error("surveyor: the survey wasn't saved: {e}")
+    return false
+  }
+
+  true
+}
+
+fn load(path: Path) -> Survey {
+  json.decode_saved<Survey>(io.read(path)) catch json.Error(e) {
+    fail error.other("{path.display()} isn't a saved survey: {e}")
+  }
+}
+
+fn show(path: Path) -> u8 {
+  Console.print(report.render(load(path)).trim_end())
+  0
 }
 
 // Ctrl-C cancels the work, which then cleans up and reports what it has.
@@ -78,6 +108,7 @@ fn clean(folder: Path) -> u8 {
 fn run(action: Action) -> u8 {
   match action {
     :survey(folder, options) => interruptibly(() => run_survey(folder.path(), options))
+    :show(file) => show(file.path())
     :clean(folder) => clean(folder.path())
     :worker(folder) => {
       worker.serve(folder.path())

@@ -35,3 +35,43 @@ test "a survey needs a folder that exists, and an effort of at least 1" with sce
     expect (result.exit_code, result.stdout) == (2, "")
   })
 }
+
+test "a saved survey shows the same report, faults and all" with scenarios {
+  scenarios.run(main, autostart: false, files: [("db/main", "mine")], () => {
+    first = run_command("survey db --only names --only deletion --fault folded-case --save a.json")
+    expect first.stdout.contains("DEMONSTRATION")
+    expect run_command("show a.json") == first
+  })
+}
+
+test "a save never replaces a file, and one that fails still reports" with scenarios {
+  scenarios.run(main, autostart: false, files: [("db/main", "mine")], () => {
+    refused = run_command("survey db --only names --save db/main")
+    expect (refused.exit_code, refused.stdout) == (2, "")
+    expect read_file("db/main") == "mine"
+
+    unsaved = run_command("survey db --only names --save absent/a.json")
+    expect unsaved.exit_code == 2 and unsaved.stdout.contains("names: no violation")
+    expect unsaved.stderr.starts_with("surveyor: the survey wasn't saved")
+  })
+}
+
+const saved_survey = `{"site":{"folder":"/db","file_system":"nfs4 (rw)","host":"box","kernel":"6.1","cpus":1},"started":"2027-01-06T09:00:00Z","effort":1,"faults":[],"findings":[{"experiment":"append_race","trials":90,"telling":30,"violations":[{"behavior":"atomic_append","count":1,"example":"torn"}],"measurements":[{"subject":"s","value":"v"}],"trouble":"full"}]}`
+
+test "show reads a saved survey, and refuses one that makes no sense" with scenarios {
+  broken = each(
+    saved_survey[..100],
+    saved_survey.replace(`"trials":90`, `"trials":29`),
+    saved_survey.replace(`"count":1`, `"count":0`),
+    saved_survey.replace(`"faults":[],`, ""),
+    saved_survey.replace("violations", "violation"),
+    saved_survey.replace("atomic_append", "survives_power_loss"),
+  )
+
+  scenarios.run(main, autostart: false, files: [("good", saved_survey), ("bad", broken)], () => {
+    expect run_command("show good").stdout.contains("append-to-journal: refuted")
+    result = run_command("show bad")
+    expect (result.exit_code, result.stdout) == (2, "")
+    expect result.stderr.contains("isn't a saved survey")
+  })
+}

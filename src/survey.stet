@@ -1,4 +1,5 @@
 // Runs experiments one after another, and keeps what they found.
+import json { Json }
 import tasks
 import ./catalog { Behavior, Experiment, Method }
 import ./crew { Launcher }
@@ -25,6 +26,9 @@ pub data Survey {
   findings: List<Finding> = [],
   was_interrupted: Bool = false,
 }
+
+// Only observations are saved, so the verdicts are worked out afresh each time that it's read.
+pub Survey is Json { is_saved = true }
 
 // `folder` is the path of the folder that holds the workspace.
 pub fn Survey.conduct(edit self, folder: Path, workspace: Workspace, experiments: [Experiment]) {
