@@ -6,6 +6,7 @@ import json
 import printf
 import sockets { Signals }
 import ./catalog { Experiment }
+import ./comparison
 import ./faults { Fault }
 import ./report
 import ./site
@@ -20,6 +21,7 @@ const grace = 30s
 type Action =
   | survey(folder: cli.File, SurveyOptions)  // run the experiments in a folder, and report
   | show(survey: cli.File)                   // print the report of a saved survey
+  | compare(a: cli.File, b: cli.File)        // show how two saved surveys differ
   | clean(folder: cli.File)                  // remove what interrupted surveys left in a folder
   | worker(folder: cli.File)                 // (internal) act as one of a survey's processes
 
@@ -85,6 +87,12 @@ fn show(path: Path) -> u8 {
   0
 }
 
+fn compare(a: Path, b: Path) -> u8 {
+  result = comparison.compare(load(a), load(b))
+  Console.print(result.text.trim_end())
+  if result.is_same { 0 } else { 1 }
+}
+
 // Ctrl-C cancels the work, which then cleans up and reports what it has.
 fn interruptibly<E>(work: fn() -> u8 fails E) -> u8 {
   (exit_code, received) = sockets.until_signal([:int, :term, :hup], grace, work)
@@ -109,6 +117,7 @@ fn run(action: Action) -> u8 {
   match action {
     :survey(folder, options) => interruptibly(() => run_survey(folder.path(), options))
     :show(file) => show(file.path())
+    :compare(a, b) => compare(a.path(), b.path())
     :clean(folder) => clean(folder.path())
     :worker(folder) => {
       worker.serve(folder.path())

@@ -75,3 +75,12 @@ test "show reads a saved survey, and refuses one that makes no sense" with scena
     expect result.stderr.contains("isn't a saved survey")
   })
 }
+
+test "compare exits with 0 for the same, 1 for a difference and 2 for an error" with scenarios {
+  other = saved_survey.replace(`"value":"v"`, `"value":"w"`)
+  scenarios.run(main, autostart: false, files: [("a", saved_survey), ("b", other)], () => {
+    expect run_command("compare a a").exit_code == 0
+    expect run_command("compare a b").exit_code == 1
+    expect run_command("compare a absent").exit_code == 2
+  })
+}
