@@ -7,6 +7,7 @@ import printf
 import sockets { Signals }
 import ./catalog { Experiment }
 import ./comparison
+import ./demonstration
 import ./faults { Fault }
 import ./report
 import ./site
@@ -22,6 +23,7 @@ type Action =
   | survey(folder: cli.File, SurveyOptions)  // run the experiments in a folder, and report
   | show(survey: cli.File)                   // print the report of a saved survey
   | compare(a: cli.File, b: cli.File)        // show how two saved surveys differ
+  | demo(folder: cli.File)                   // inject each fault in turn, and show that it's caught
   | clean(folder: cli.File)                  // remove what interrupted surveys left in a folder
   | worker(folder: cli.File)                 // (internal) act as one of a survey's processes
 
@@ -93,6 +95,16 @@ fn compare(a: Path, b: Path) -> u8 {
   if result.is_same { 0 } else { 1 }
 }
 
+fn demonstrate(folder: Path) -> u8 {
+  var exhibits = List<demonstration.Exhibit>()
+  is_tidy = in_workspace(
+    io.Folder.open_to_edit(folder),
+    scratch => exhibits = demonstration.run(folder, scratch),
+  )
+  Console.print(demonstration.render(exhibits).trim_end())
+  if not is_tidy { 2 } else if demonstration.exposes_every_fault(exhibits) { 0 } else { 1 }
+}
+
 // Ctrl-C cancels the work, which then cleans up and reports what it has.
 fn interruptibly<E>(work: fn() -> u8 fails E) -> u8 {
   (exit_code, received) = sockets.until_signal([:int, :term, :hup], grace, work)
@@ -118,6 +130,7 @@ fn run(action: Action) -> u8 {
     :survey(folder, options) => interruptibly(() => run_survey(folder.path(), options))
     :show(file) => show(file.path())
     :compare(a, b) => compare(a.path(), b.path())
+    :demo(folder) => interruptibly(() => demonstrate(folder.path()))
     :clean(folder) => clean(folder.path())
     :worker(folder) => {
       worker.serve(folder.path())

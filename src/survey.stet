@@ -30,25 +30,25 @@ pub data Survey {
 // Only observations are saved, so the verdicts are worked out afresh each time that it's read.
 pub Survey is Json { is_saved = true }
 
-// `folder` is the path of the folder that holds the workspace.
 pub fn Survey.conduct(edit self, folder: Path, workspace: Workspace, experiments: [Experiment]) {
-  launcher = Launcher { folder, briefing: Briefing { token: workspace.token, faults: @faults } }
   for experiment in experiments {
     if not tasks.yield_now() { break }
-    var storage = Storage(workspace, @faults)
-    @findings.push(run_experiment(experiment, launcher, edit storage, @effort))
+    @findings.push(run_experiment(experiment, folder, workspace, @effort, @faults))
   }
 
   @was_interrupted = tasks.is_canceled()
 }
 
-fn run_experiment(
+// `folder` is the path of the folder that holds the workspace.
+pub fn run_experiment(
   experiment: Experiment,
-  launcher: Launcher,
-  edit storage: Storage,
+  folder: Path,
+  workspace: Workspace,
   effort: Effort,
+  faults: [Fault],
 ) -> Finding {
-  var finding = Finding { experiment }
+  launcher = Launcher { folder, briefing: Briefing { token: workspace.token, faults } }
+  var storage = Storage(workspace, faults), finding = Finding { experiment }
   storage.reset()
 
   // The finding is filled in as the trials go, so what was seen before a failure still counts.

@@ -89,4 +89,7 @@ done
 reports 'truncate-and-rewrite +refuted +not tested'
 reports 'rewrite-kill: VIOLATION'
 
+"$PROGRAM" demo db > report || { cat report; exit 1; }
+reports '14 of 14 faults were exposed.'
+
 test -z "$(ls -A db)"
