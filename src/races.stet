@@ -21,8 +21,10 @@ const shortest_round = 30ms
 const longest_round = 1s
 const few_overlaps = 5
 
-// How long a race goes on trying for enough overlaps.
-const persistence = 5s
+// A race goes on for a while to get plenty of overlaps, and for longer to get enough for a result.
+const plenty = 200
+const time_for_plenty = 1s
+const time_for_enough = 5s
 
 pub type Race = saving(Protocol) | locking(LockKind)
 
@@ -40,11 +42,10 @@ pub fn run(
   effort: Int,
   edit finding: Finding,
 ) {
-  give_up_at = Clock.monotonic() + persistence * effort
   launcher.with_workers(racers, workers => {
+    start = Clock.monotonic()
     var rounds = 0, length = shortest_round
-    while rounds < min_rounds * effort
-        or (is_undecided(finding) and Clock.monotonic() < give_up_at) {
+    while rounds < min_rounds * effort or wants_more(finding, Clock.monotonic() - start, effort) {
       before = finding.telling
       run_round(race, edit workers, edit storage, length, edit finding)
       if finding.telling - before < few_overlaps { length = min(length * 2, longest_round) }
@@ -53,8 +54,10 @@ pub fn run(
   })
 }
 
-fn is_undecided(finding: Finding) -> Bool {
-  not verdicts.is_conclusive(finding) and not finding.saw_broken(finding.experiment.tests)
+fn wants_more(finding: Finding, elapsed: Duration, effort: Int) -> Bool {
+  if finding.saw_broken(finding.experiment.tests) { return false }
+  if not verdicts.is_conclusive(finding) { return elapsed < time_for_enough * effort }
+  finding.telling < plenty * effort and elapsed < time_for_plenty * effort
 }
 
 fn run_round(

@@ -51,3 +51,11 @@ test "an update that's lost under a shared lock is the lock's fault" {
   expect blamed(:range_update_race, :range_update, log)
     == [Behavior.range_lock_excludes, :range_update_works]
 }
+
+test "a race tries longest when it has too few overlaps for a result" {
+  (overlaps, last_moment) = each((19, 4999ms), (20, 999ms), (199, 999ms))
+  finding = Finding { experiment: :rename_race, trials: 1000, telling: overlaps }
+  expect wants_more(finding, last_moment, 1)
+  expect not wants_more(finding, last_moment + 1ms, 1)
+  expect not wants_more(Finding { ..finding, telling: 200 }, 0s, 1)
+}

@@ -48,6 +48,12 @@ pub fn add_circumstances(edit page: Page, survey: Survey) {
     "{site.file_system} on {site.host}, Linux {site.kernel}, {site.cpus.with_noun("CPU", "CPUs")}"
   )
   page.line("Started {time.format(survey.started)}, with effort {survey.effort}")
+  if site.cpus == 1 {
+    page.line(
+      "With one CPU, calls overlap only when one is paused, so a clean race is weaker evidence."
+    )
+  }
+
   if survey.was_interrupted { page.line("INTERRUPTED before it finished") }
   if not survey.faults.is_empty() {
     page.line("DEMONSTRATION: these faults were injected, so this isn't how the storage behaves.")

@@ -57,6 +57,12 @@ test "a fault is announced at the top, and is part of each rerun" {
   expect not render(clean_survey()).contains("DEMONSTRATION")
 }
 
+test "a survey on one CPU warns that its races are weak" {
+  var survey = clean_survey()
+  survey.site.cpus = each(1, 2)
+  expect render(survey).contains("With one CPU") == (survey.site.cpus == 1)
+}
+
 test shell_word {
   "/mnt/db-1"      => "/mnt/db-1"
   "/mnt/ann's $db" => `'/mnt/ann'\''s $db'`

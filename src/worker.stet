@@ -126,9 +126,12 @@ fn race(role: Role, process: Int, span: Span, edit storage: Storage, edit turns:
       turns.push(protocol.save(edit storage, Record { writer: process, number }, () => {}))
       give_way(protocol)
     })
-    :load(protocol) => repeat(span, max_turns, _ => {
+    :load(protocol) => repeat(span, max_turns, number => {
       turns.push(protocol.load(edit storage, process))
       give_way(protocol)
+
+      // Cached loads can be so quick that they'd all be over before one slow save is.
+      spin_until(span.start + (span.end - span.start) / max_turns * number)
     })
     :contend(kind) => {
       lock = storage.open_lock(kind)
@@ -147,10 +150,14 @@ fn give_way(protocol: Protocol) {
 
 // Takes turns numbered from 1, and at least one even if it starts late.
 fn repeat<E>(span: Span, most: Int, take_turn: fn(Int) fails E) {
-  // A sleep could overshoot by more than the whole race takes.
-  while protocols.now() < span.start {}
+  spin_until(span.start)
   for number in 1..=most {
     take_turn(number)
     if protocols.now() >= span.end { break }
   }
+}
+
+// A sleep could overshoot by more than a whole race takes.
+fn spin_until(time: Int) {
+  while protocols.now() < time {}
 }
