@@ -5,3 +5,5 @@ limits src/main.stet
   may edit args
   may read /proc/self/mountinfo
   may run /proc/self/exe worker *
+  only src/main, src/site, src/storage, src/worker, src/workspace may use files
+  only src/crew may use programs

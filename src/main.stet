@@ -5,6 +5,7 @@ import io
 import json
 import printf
 import sockets { Signals }
+import system { Fs }
 import ./catalog { Experiment }
 import ./comparison
 import ./demonstration
@@ -14,6 +15,10 @@ import ./site
 import ./survey { Effort, Survey }
 import ./worker
 import ./workspace { Workspace }
+
+// Nothing is removed or renamed except by the workspace, and by a save under a name that was free.
+claim never uses Fs.remove except [Workspace.remove, Workspace.dismantle, io.save_new]
+claim never uses Fs.rename except [Workspace.rename, io.save_new]
 
 // How long a survey has to clean up and report after Ctrl-C.
 const grace = 30s

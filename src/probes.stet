@@ -57,6 +57,7 @@ pub fn timestamps(storage: Storage, effort: Int, edit finding: Finding) {
   var previous = storage.modified(file), smallest_step: i128? = none
   while finding.trials < quick_writes * effort
       or (smallest_step is none and Clock.monotonic() < deadline) {
+    if not tasks.yield_now() { fail Trouble { message: "it was canceled" } }
     if finding.trials >= quick_writes * effort { _ = tasks.sleep(1ms) }
     storage.write(file, 0, finding.trials.zero_pad(8))
     time = storage.modified(file)

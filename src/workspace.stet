@@ -1,5 +1,5 @@
 // The scratch folder that a survey works in. This is the only module that opens, renames or removes
-// anything by name, and it can spell no names but its own.
+// anything there, and it can spell no names but its own.
 //
 // A workspace is a new private folder called .surveyor-TOKEN, where TOKEN is random. Each of its
 // files is called TOKEN-SUFFIX, with a suffix from `Name`. Every call starts from the open folder,
@@ -9,11 +9,14 @@ import file_details
 import io
 import json { Json }
 import system { Disk, Fs, FsError, OpenFile, OpenMode }
+import tasks
 import unix { FileControl, FileInfo, Machine, Process }
 
 const folder_prefix = ".surveyor-"
 const token_digits = 16
 const max_marker_bytes = 4096
+const settle_tries = 20
+const settle_pause = 50ms
 
 // With the token, its hyphen and one more letter, this makes a name of 255 bytes.
 const long_stem = "n".repeat(255 - token_digits - 2)
@@ -144,6 +147,10 @@ pub fn Workspace.rename(self, from: Name, to: Name) {
 // Removes a file if it's there. It leaves a link, a folder or anything else that has taken the
 // name.
 pub fn Workspace.remove(self, name: Name) {
+  claim before FileControl.remove_in(_, removed) {
+    removed == system.raw_name_bytes(file_name(@token, name))
+  }
+
   claim before FileControl.remove_in(_, _) {
     last FileInfo.stat(_, false) returned :ok(found) and found.kind is :file and found.links <= 1
   }
@@ -154,8 +161,8 @@ pub fn Workspace.remove(self, name: Name) {
     :failed(reason) => fail reason
   }
 
-  removed = FileControl.remove_in(@folder.handle, system.raw_name_bytes(file_name(@token, name)))
-  if removed is :failed(reason) and reason is not :missing { fail reason }
+  outcome = FileControl.remove_in(@folder.handle, system.raw_name_bytes(file_name(@token, name)))
+  if outcome is :failed(reason) and reason is not :missing { fail reason }
 }
 
 pub fn Workspace.sync(self) {
@@ -183,19 +190,30 @@ pub fn Workspace.sweep(self) {
   }
 }
 
+// NFS and FUSE keep a deleted file under a hidden name until a moment after it's closed.
+fn Workspace.list_when_settled(self) -> List<Text> {
+  for _ in 0..settle_tries {
+    if @list().is_empty() { return [] }
+    _ = as_cleanup(() => tasks.sleep(settle_pause))
+  }
+
+  @list()
+}
+
 // Removes the workspace, or returns why it's still there. The marker goes last, so that a cleanup
 // that's cut short can be run again.
 pub fn Workspace.dismantle(take self, parent: io.Folder) -> Text? {
   var workspace = take self
   {
     workspace.sweep()
-    left = workspace.list()
+    left = workspace.list_when_settled()
     if not left.is_empty() {
       return "it holds things that aren't the surveyor's, or can't be removed: {left.join(", ")}"
     }
 
     workspace.locked_marker = none  // NFS would keep an open file under another name.
     workspace.remove(:marker)
+    _ = workspace.list_when_settled()
   } catch reason {
     return "{reason}"
   }

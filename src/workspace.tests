@@ -101,3 +101,17 @@ test "a workspace that can't be marked is taken away again" {
   expect Workspace.create(top()) fails io.Error { reason: :full, .. }
   expect top().list_names().is_empty()
 }
+
+test "a hidden name that the file system soon drops doesn't strand the workspace" {
+  workspace = Workspace.create(top())
+  FileInfo.read_folder.answer_next(:ok([unix.Entry { name: copy ".nfs0001".bytes, kind: :file }]))
+  expect workspace.dismantle(top()) is none
+  expect top().list_names().is_empty()
+}
+
+test "each name is one name, of 255 bytes at most, that begins with the token" {
+  token: Token = "0123456789abcdef"
+  name = system.raw_name_bytes(file_name(token, each(Name.all)))
+  expect name.starts_with("0123456789abcdef-") and not name.has('/') and name.size <= 255
+  expect file_name(token, :long_a).size == 255
+}
