@@ -16,3 +16,20 @@
 4. My files stay untouched: the surveyor changes and removes only what it made, and follows no link
    inside the folder, even when it cleans up after an interrupted survey.
 5. A survey with an injected fault can't be mistaken for a survey of my storage.
+
+## Other rules
+- Ctrl-C, SIGTERM or SIGHUP ends a survey early. It still cleans up, saves and reports what it saw,
+  marked as interrupted, and then ends by that signal.
+- `--save` never replaces a file or a link. If the save fails, the report is still printed.
+- A saved survey holds observations and no verdicts, which are worked out again when it's read.
+- A survey never cleans up after another. `clean` keeps a scratch folder, and says why, if it has no
+  valid marker, was made under another host name or may be in use. If it holds a stranger's files,
+  only the surveyor's own are removed.
+- The folder that's named on the command line may be a link. No link inside it is followed.
+- A stale read in a round where a lock was shared, or the journal was flawed, is put down to that
+  and not to the visibility of writes.
+- A file name that's refused is reported, and isn't a collision.
+- No strategy relies on holes surviving a copy, so that result changes no verdict.
+- A worker that's silent for 60 s, or a wait of 30 s for a lock in a race, ends its experiment as
+  inconclusive.
+- `compare` ignores counts of trials, and never pools the two surveys' evidence.
