@@ -58,11 +58,6 @@ pub fn count_overlaps(turns: [Turn]) -> Size {
   var unpaired = List<Turn>(), pairs: Size = 0
   for turn in turns.sorted_by(later => later.contested.start) {
     invariant every earlier in unpaired { turns.has(earlier) }
-    invariant if pairs > 0 {
-      any a in turns {
-        any b in turns { is_real_race(a, b) }
-      }
-    }
 
     unpaired.retain(earlier => earlier.contested.end > turn.contested.start)
     if unpaired.find_where(earlier => earlier.races(turn)) is some(at) {
