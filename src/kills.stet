@@ -70,7 +70,7 @@ data Progress { saved: Int = 0, is_mid_save: Bool = false }
 
 fn Progress.note(edit self, reply: Reply) {
   if reply is :saved { @saved += 1 }
-  @is_mid_save = reply is :began | :paused
+  if reply is :began | :saved { @is_mid_save = reply is :began }
 }
 
 // Kills a writer at each step of its first two saves, and then at random moments, which can also
@@ -181,6 +181,6 @@ test "a kill that fell between saves isn't mid-save" {
   var progress = Progress {}
   for reply in [Reply.began, :saved, :began, :paused] { progress.note(reply) }
   expect progress == Progress { saved: 1, is_mid_save: true }
-  progress.note(:saved)
+  for reply in [Reply.saved, :paused] { progress.note(reply) }
   expect progress == Progress { saved: 2, is_mid_save: false }
 }

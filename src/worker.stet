@@ -36,7 +36,7 @@ pub type Reply =
   | raced(Log)
   | began   // a save has begun
   | saved   // a save has finished
-  | paused  // a save has stopped partway
+  | paused  // it's waiting to be killed
   | trouble(Trouble)
 
 // The turns of a race, including those that came before any trouble.
@@ -101,14 +101,11 @@ fn save_until_killed(protocol: Protocol, pause_at: Int?, edit storage: Storage) 
   var steps = 0
   for number in 1..=max_saves(protocol) {
     send(:began)
-    turn = protocol.save(edit storage, Record { writer: 0, number }, () => {
-      steps += 1
-      if pause_at == steps {
-        send(:paused)
-        _ = tasks.sleep(forever)
-      }
-    })
-
+    turn = protocol.save(
+      edit storage,
+      Record { writer: 0, number },
+      () => end_step(edit steps, pause_at),
+    )
     if turn.outcome is not :saved {
       fail Trouble {
         message: "a lone writer couldn't read its own save",
@@ -117,6 +114,15 @@ fn save_until_killed(protocol: Protocol, pause_at: Int?, edit storage: Storage) 
     }
 
     send(:saved)
+    end_step(edit steps, pause_at)  // A save is most easily lost just after it has finished.
+  }
+}
+
+fn end_step(edit steps: Int, pause_at: Int?) {
+  steps += 1
+  if pause_at == steps {
+    send(:paused)
+    _ = tasks.sleep(forever)
   }
 }
 
