@@ -147,21 +147,27 @@ pub fn Workspace.rename(self, from: Name, to: Name) {
 // Removes a file if it's there. It leaves a link, a folder or anything else that has taken the
 // name.
 pub fn Workspace.remove(self, name: Name) {
+  claim never uses Fs.remove except [FileControl.remove_in]
   claim before FileControl.remove_in(_, removed) {
     removed == system.raw_name_bytes(file_name(@token, name))
   }
 
-  claim before FileControl.remove_in(_, _) {
-    last FileInfo.stat(_, false) returned :ok(found) and found.kind is :file and found.links <= 1
+  claim before FileControl.remove_in(_, removed) {
+    last FileInfo.stat(looked_at, false) returned :ok(found)
+      and looked_at is :below(_, seen)
+      and seen == removed
+      and found.kind is :file
+      and found.links <= 1
   }
 
-  match FileInfo.stat(@at(name), false) {
+  bytes = system.raw_name_bytes(file_name(@token, name))
+  match FileInfo.stat(@folder.handle.below(bytes), false) {
     :ok(metadata) => if metadata.kind is not :file or metadata.links > 1 { fail FsError.link }
     :failed(:missing) => return
     :failed(reason) => fail reason
   }
 
-  outcome = FileControl.remove_in(@folder.handle, system.raw_name_bytes(file_name(@token, name)))
+  outcome = FileControl.remove_in(@folder.handle, bytes)
   if outcome is :failed(reason) and reason is not :missing { fail reason }
 }
 
@@ -203,6 +209,8 @@ fn Workspace.list_when_settled(self) -> List<Text> {
 // Removes the workspace, or returns why it's still there. The marker goes last, so that a cleanup
 // that's cut short can be run again.
 pub fn Workspace.dismantle(take self, parent: io.Folder) -> Text? {
+  claim never uses Fs.remove except [Workspace.remove, FileControl.remove_folder_in]
+
   var workspace = take self
   {
     workspace.sweep()
