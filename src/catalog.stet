@@ -116,6 +116,8 @@ const for_replacing: List<Behavior> = [
 const for_flock: List<Behavior> = [:flock_update_works, :flock_excludes, :flock_freed]
 
 pub fn Strategy.relies_on(self) -> List<Behavior> {
+  claim every behavior: Behavior { result.has(behavior) == is_harmed(self, behavior) }
+
   own: List<Behavior> = match self {
     :replace_by_rename => for_replacing
     :append_to_journal => [:journal_works, :atomic_append]
@@ -127,6 +129,44 @@ pub fn Strategy.relies_on(self) -> List<Behavior> {
   }
 
   own + basics
+}
+
+// The same knowledge from the other side: what goes wrong, and for whom, when a behavior breaks.
+spec fn is_harmed(strategy: Strategy, broken: Behavior) -> Bool {
+  renames = strategy is :replace_by_rename | :file_per_key
+  takes_flock = strategy is :update_under_flock | :cache_by_mtime
+  match broken {
+    // A save is missed, or lost, or can't be finished.
+    :writes_visible | :writes_survive_kill | :file_sync_accepted => true
+
+    // A reader finds no file, or loses the one that it has open.
+    :atomic_rename | :open_file_survives => renames
+
+    // Two writers share a draft, or the last step of a save fails.
+    :exclusive_create | :folder_sync_accepted => renames
+
+    // Two updates run at once, or none can run after a crash.
+    :flock_excludes | :flock_freed => takes_flock
+    :range_lock_excludes | :range_lock_freed => strategy is :update_under_range_lock
+
+    // A record is lost, one key overwrites another, or a reader keeps an old value.
+    :atomic_append => strategy is :append_to_journal
+    :names_distinct => strategy is :file_per_key
+    :mtime_changes => strategy is :cache_by_mtime
+
+    // Only the control reads a file, with no lock, while it's being overwritten.
+    :atomic_overwrite => strategy is :truncate_and_rewrite
+
+    // A copy takes more space, and no save is harmed.
+    :holes_survive_copy => false
+
+    // Its own rehearsal failed, or that of the strategy that it's built on.
+    :replace_works => renames
+    :journal_works => strategy is :append_to_journal
+    :flock_update_works => takes_flock
+    :range_update_works => strategy is :update_under_range_lock
+    :rewrite_works => strategy is :truncate_and_rewrite
+  }
 }
 
 pub fn Behavior.experiments(self) -> List<Experiment> {

@@ -26,6 +26,23 @@ test "one shared flock refutes those that take one" {
   expect refuted_by(:flock_excludes) == [Strategy.update_under_flock, :cache_by_mtime]
 }
 
+test "a behavior that few strategies need still refutes each of them" {
+  (behavior, refuted): (Behavior, List<Strategy>) = each(
+    (:range_lock_excludes, [:update_under_range_lock]),
+    (:names_distinct, [:file_per_key]),
+    (:mtime_changes, [:cache_by_mtime]),
+    (:open_file_survives, [:replace_by_rename, :file_per_key]),
+    (:folder_sync_accepted, [:replace_by_rename, :file_per_key]),
+  )
+
+  expect refuted_by(behavior) == refuted
+}
+
+test "every violation refutes something, apart from a filled hole" {
+  behavior = each(Behavior.all)
+  expect refuted_by(behavior).is_empty() == (behavior is :holes_survive_copy)
+}
+
 test "one stale read refutes everything" { expect refuted_by(:writes_visible) == Strategy.all }
 
 test "a race needs 20 overlaps, however many trials it had" {
@@ -34,6 +51,14 @@ test "a race needs 20 overlaps, however many trials it had" {
   findings[Int(Experiment.append_race)].telling = overlaps
   expect verdict(:append_to_journal, findings)
     == if overlaps == 20 { Verdict.supported } else { :inconclusive }
+}
+
+test "a kill experiment needs 5 kills mid-work, however many kills it had" {
+  var findings = clean_findings()
+  mid_work = each(0, 4, 5)
+  findings[Int(Experiment.journal_kill)].telling = mid_work
+  expect verdict(:append_to_journal, findings)
+    == if mid_work == 5 { Verdict.supported } else { :inconclusive }
 }
 
 test "an experiment that broke off supports nothing, but its violations count" {
