@@ -86,8 +86,14 @@ pub fn Protocol.save(self, edit storage: Storage, record: Record, between: fn())
   Turn { process: record.writer, outcome: :saved, whole: Span { start, end: now() }, contested }
 }
 
+spec fn writes_are_synced() -> Bool {
+  after Storage.write returned _ { Storage.sync returned _ }
+}
+
 // A real save often takes several writes, so this one does too.
 fn write_and_sync(storage: Storage, file: File, record: Record, between: fn()) {
+  claim if succeeds { Storage.write called and writes_are_synced() }
+
   value = record.encode(value_bytes)
   half = value_bytes / 2
   storage.write(file, 0, value[..half])
@@ -98,6 +104,15 @@ fn write_and_sync(storage: Storage, file: File, record: Record, between: fn()) {
 }
 
 fn replace_by_rename(storage: Storage, record: Record, between: fn()) -> Span {
+  // As its recipe says: write, sync, rename, and sync the folder.
+  claim before Storage.rename(_, from, to) {
+    from is :draft and to is :main and Storage.write called and writes_are_synced()
+  }
+
+  claim if succeeds {
+    Storage.rename returned _ and after Storage.rename returned _ { Storage.sync_folder returned _ }
+  }
+
   storage.remove(:draft)  // A killed save may have left one.
   draft = storage.create(:draft)
   between()
@@ -110,6 +125,11 @@ fn replace_by_rename(storage: Storage, record: Record, between: fn()) -> Span {
 }
 
 fn add_to_journal(edit storage: Storage, record: Record, between: fn()) -> Span {
+  // As its recipe says: one append, and a sync.
+  claim if succeeds {
+    Storage.append.calls.size == 1 and after Storage.append returned _ { Storage.sync returned _ }
+  }
+
   (file, value) = (storage.open_to_append(:main), entry(record))
   appending = timed(() => storage.append(file, value))
   between()

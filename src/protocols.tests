@@ -1,6 +1,8 @@
+import io
 import system { Disk, FakeDisk, Fs }
 import unix { FakeMachine, FakeProcess, FileControl, FileInfo, Machine }
 import ./bench { with_storage }
+import ./workspace { Workspace }
 
 with Fs, Disk, FileInfo, FileControl = FakeDisk.new(),
   Process = FakeProcess.new(),
@@ -41,4 +43,92 @@ test "an update recovers from a torn file, and keeps its undo copy until it has"
     expect storage.read_named(:undo) == undo
     expect protocol.load(edit storage, 1).outcome == :saw(2)
   })
+}
+
+// The calls that a recipe speaks of, in the order that they reached the system.
+fn calls_so_far() -> List<Str> {
+  var calls = List<(Int, Str)>()
+  for call in Disk.read_at.calls { calls.push((call.start_index, "read")) }
+  for call in Disk.write_at.calls { calls.push((call.start_index, "write")) }
+  for call in Disk.resize.calls { calls.push((call.start_index, "truncate")) }
+  for call in Disk.sync.calls { calls.push((call.start_index, "sync")) }
+  for call in Fs.rename.calls { calls.push((call.start_index, "rename")) }
+  for call in FileControl.append.calls { calls.push((call.start_index, "append")) }
+  for call in FileControl.flock.calls {
+    calls.push((call.start_index, if call.args.mode is :exclusive { "flock" } else { "unlock" }))
+  }
+
+  for call in Disk.lock.calls {
+    calls.push((call.start_index, if call.args.mode is :exclusive { "fcntl" } else { "unlock" }))
+  }
+
+  calls.sorted().map(call => call.1)
+}
+
+// A bar is a point at which the writer can be killed.
+table Recipe | protocol: Protocol | save: Str                                | load: Str {
+  replace    | :replace           | "| write | write | sync | rename | sync" | "read"
+  journal    | :journal           | "append | sync"                          | "read"
+  flock      | :flock_update      | "flock read write | write | sync | write | write | sync unlock" | "flock read unlock"
+  range      | :range_update      | "fcntl read write | write | sync | write | write | sync unlock" | "fcntl read unlock"
+  rewrite    | :rewrite           | "truncate | write | write | sync"        | "read"
+}
+
+test "a rehearsal makes just the calls of the recipe that the report prints" {
+  recipe = each(Recipe.all)
+  with_storage([], storage => {
+    recipe.protocol.prepare(storage)
+    start = calls_so_far().size
+    var pauses = List<Int>()
+    _ = recipe.protocol.save(
+      edit storage,
+      Record { writer: 0, number: 1 },
+      () => pauses.push(calls_so_far().size - start),
+    )
+
+    var saving = calls_so_far().split_off(start)
+    end = start + saving.size
+    for at in reverse pauses { saving.insert(at, "|") }
+    expect saving.join(" ") == recipe.save
+
+    _ = recipe.protocol.load(edit storage, 1)
+    expect calls_so_far()[end..].join(" ") == recipe.load
+  })
+}
+
+// No survey can tell whether a rehearsal syncs the right file, since a kill loses nothing that's
+// cached. The fake disk can: it forgets what wasn't synced.
+test "each recipe but the control's syncs all that it needs, wherever the disk stops" {
+  protocol = each(Protocol.replace, :journal, :flock_update, :range_update)
+  (changes, seed) = (each(0..=12), each(0..4))
+  token = start_counting(protocol)
+  Disk.power_loss_after = changes
+  is_finished = {
+    save_in(token, protocol, 2)
+    true
+  } catch _ {
+    false
+  }
+
+  if changes == 12 { expect is_finished }  // So no point in the save was left out.
+  Disk.restart(seed)
+  workspace = Workspace.join(io.Folder.open_to_edit("top"), token)
+  var storage = Storage(workspace, [])
+  loaded = protocol.load(edit storage, 1).outcome
+  expect loaded == :saw(2) or (loaded == :saw(1) and not is_finished)
+}
+
+// Leaves a count of 1 in a workspace that's safely on the disk.
+fn start_counting(protocol: Protocol) -> workspace.Token {
+  workspace = Workspace.create(io.Folder.open_or_create("top"))
+  protocol.prepare(Storage(workspace, []))
+  save_in(workspace.token, protocol, 1)
+  io.sync_tree("top")
+  workspace.token
+}
+
+fn save_in(token: workspace.Token, protocol: Protocol, number: Int) {
+  workspace = Workspace.join(io.Folder.open_to_edit("top"), token)
+  var storage = Storage(workspace, [])
+  _ = protocol.save(edit storage, Record { writer: 0, number }, () => {})
 }

@@ -212,12 +212,16 @@ pub fn Storage.after_kill(self) {
 }
 
 pub fn Storage.sync(self, file: File) {
+  claim if succeeds { Disk.sync returned :done }
+
   @syncing("fsync", :file_sync_accepted, () => {
     if Disk.sync(file.handle, true) is :failed(reason) { fail reason }
   })
 }
 
 pub fn Storage.sync_folder(self) {
+  claim if succeeds { Workspace.sync returned _ and Disk.sync returned :done }
+
   @syncing("fsync of the folder", :folder_sync_accepted, () => @workspace.sync())
 }
 
