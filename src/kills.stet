@@ -69,6 +69,9 @@ pub fn writer(launcher: Launcher, edit storage: Storage, effort: Int, edit findi
 data Progress { saved: Int = 0, is_mid_save: Bool = false }
 
 fn Progress.note(edit self, reply: Reply) {
+  claim @saved == old @saved + if reply is :saved { 1 } else { 0 }
+  claim @is_mid_save == (reply is :began or (old @is_mid_save and reply is not :saved))
+
   if reply is :saved { @saved += 1 }
   if reply is :began | :saved { @is_mid_save = reply is :began }
 }
@@ -99,6 +102,11 @@ fn kill_and_recover(
   edit storage: Storage,
   edit finding: Finding,
 ) -> Progress {
+  // A kill counts as mid-work just if the writer had begun a save and not finished it.
+  claim if succeeds {
+    finding.telling == old finding.telling + if result.is_mid_save { 1 } else { 0 }
+  }
+
   storage.reset()
   protocol.prepare(storage)
   var progress = Progress {}

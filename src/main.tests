@@ -1,5 +1,5 @@
-// These tests run the real main on a simulated machine. Experiments need real processes, so the
-// scripts in test/ run those.
+// These tests run the real main on a simulated machine, and its workers too. Races need a clock
+// that moves while processes compute, so the scripts in test/ run those.
 import server/scenarios { CommandResult, read_file, run_command }
 
 test "clean says what it kept, and why" with scenarios {
@@ -83,4 +83,35 @@ test "compare exits with 0 for the same, 1 for a difference and 2 for an error" 
     expect run_command("compare a b").exit_code == 1
     expect run_command("compare a absent").exit_code == 2
   })
+}
+
+// A simulated writer takes no time, so it has done all its saves before any random kill. That
+// leaves four kills at its steps, two inside a save and two just after one.
+test "kills that fell between saves don't count, however many there were" with scenarios {
+  scenarios.run(
+    main,
+    autostart: false,
+    files: [("db/main", "mine")],
+    other_programs: _ => main(),
+    () => {
+      report = run_command("survey db --only journal-kill").stdout
+      expect report.contains("\njournal-kill: inconclusive\n")
+      expect report.contains("Trials: 20, kills mid-work: 2, where a clean result needs 5\n")
+    },
+  )
+}
+
+test "killing the holder of a lock that excludes nobody doesn't count" with scenarios {
+  scenarios.run(
+    main,
+    autostart: false,
+    files: [("db/main", "mine")],
+    other_programs: _ => main(),
+    () => {
+      command = "survey db --only {each("flock-kill", "range-lock-kill")}"
+      expect run_command(command).stdout.contains("Trials: 8, kills mid-work: 8\n")
+      expect run_command("{command} --fault ignored-locks").stdout
+        .contains("Trials: 8, kills mid-work: 0\n")
+    },
+  )
 }

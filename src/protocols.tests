@@ -48,6 +48,7 @@ test "an update recovers from a torn file, and keeps its undo copy until it has"
 // The calls that a recipe speaks of, in the order that they reached the system.
 fn calls_so_far() -> List<Str> {
   var calls = List<(Int, Str)>()
+  for call in Disk.open.calls { calls.push((call.start_index, "open")) }
   for call in Disk.read_at.calls { calls.push((call.start_index, "read")) }
   for call in Disk.write_at.calls { calls.push((call.start_index, "write")) }
   for call in Disk.resize.calls { calls.push((call.start_index, "truncate")) }
@@ -89,11 +90,79 @@ test "a rehearsal makes just the calls of the recipe that the report prints" {
     var saving = calls_so_far().split_off(start)
     end = start + saving.size
     for at in reverse pauses { saving.insert(at, "|") }
-    expect saving.join(" ") == recipe.save
+    expect without_opens(saving) == recipe.save
 
     _ = recipe.protocol.load(edit storage, 1)
-    expect calls_so_far()[end..].join(" ") == recipe.load
+    expect without_opens(calls_so_far()[end..]) == recipe.load
   })
+}
+
+fn without_opens(calls: [Str]) -> Text { calls.filter(call => call != "open").join(" ") }
+
+// A clock that ticks at each call, so that a span says just which calls it covers.
+type CallClock {}
+
+CallClock is Process {
+  fn read_clock(self, _which: unix.SystemClock) -> Int { calls_so_far().size }
+  forward pid, user, group, identity, groups, is_alive, resource_limit, priority, host_name
+  forward program_name, program_path, system, uname, cpu_count, cpus, resource_usage
+}
+
+fn calls_in(span: Span) -> Text { calls_so_far()[span.start..span.end].join(" ") }
+
+test "only the calls that could collide count toward an overlap" {
+  (protocol, saving, loading): (Protocol, Str, Str) = each(
+    (:bare_rename, "rename", "open"),
+    (:replace, "rename", "open"),
+    (:bare_overwrite, "write", "read"),
+    (:bare_append, "append", "read"),
+    (:journal, "append", "read"),
+    (:rewrite, "truncate write write sync", "read"),
+    (
+      :flock_update,
+      "flock open read open write write sync open write write sync",
+      "flock open read",
+    ),
+    (
+      :range_update,
+      "fcntl open read open write write sync open write write sync",
+      "fcntl open read",
+    ),
+  )
+
+  with Process = CallClock {} {
+    with_storage([], storage => {
+      protocol.prepare(storage)
+      save = protocol.save(edit storage, Record { writer: 0, number: 1 }, () => {})
+      load = protocol.load(edit storage, 1)
+      expect calls_in(save.contested) == saving
+      expect calls_in(load.contested) == loading
+
+      // A load is judged by when the save had finished, and by when it began to look.
+      expect calls_so_far()[save.whole.end..load.whole.start].all(call => call == "open")
+      expect calls_in(load.whole).contains("open read")
+      for turn in [save, load] {
+        expect turn.held.map(held => "{calls_so_far()[turn.whole.start]} {calls_in(held)}")
+          == protocol.lock.map(_ => calls_in(turn.contested))
+      }
+    })
+  }
+}
+
+test "a try for a lock is contested until the release, and held only once it's granted" {
+  with Process = CallClock {} {
+    with_storage([], storage => {
+      _ = storage.create(:lock)
+      (ours, theirs) = (storage.open_lock(:flock), storage.open_lock(:flock))
+      won = contend(storage, ours, 0)
+      expect (won.outcome, calls_in(won.contested)) == (:locked, "flock")
+      expect won.held == Span { start: won.contested.end, end: won.contested.end }
+
+      expect storage.try_lock(theirs)
+      lost = contend(storage, ours, 0)
+      expect (lost.outcome, calls_in(lost.contested), lost.held) == (:refused, "flock", none)
+    })
+  }
 }
 
 // No survey can tell whether a rehearsal syncs the right file, since a kill loses nothing that's
