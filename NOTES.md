@@ -32,4 +32,6 @@
 - No strategy relies on holes surviving a copy, so that result changes no verdict.
 - A worker that's silent for 60 s, or a wait of 30 s for a lock in a race, ends its experiment as
   inconclusive.
+- `demo` calls a fault masked, and not exposed, if the run without it went wrong in the same way, as
+  filled-holes is on ext4. A masked fault isn't a missed one, so the exit code is still 0.
 - `compare` ignores counts of trials, and never pools the two surveys' evidence.

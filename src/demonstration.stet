@@ -24,13 +24,30 @@ pub fn run(folder: Path, workspace: Workspace) -> List<Exhibit> {
   exhibits
 }
 
-fn Exhibit.is_exposed(self) -> Bool {
-  if @fault is :no_overlap { return @faulty.trouble is none and @faulty.telling == 0 }
-  @faulty.saw_broken(@faulty.experiment.tests)
+// A fault is masked if the run without it went wrong in the same way, so that it shows nothing.
+table Showing | word: Str {
+  exposed     | "exposed"
+  masked      | "masked, as the run without it fared no better"
+  missed      | "MISSED"
 }
 
-pub fn exposes_every_fault(exhibits: [Exhibit]) -> Bool {
-  Fault.all.all(fault => exhibits.any(exhibit => exhibit.fault == fault and exhibit.is_exposed()))
+fn Exhibit.showing(self) -> Showing {
+  // A fault that did nothing at all is never called exposed.
+  claim if @faulty == @healthy { result is not :exposed }
+
+  if not shows_effect(@fault, @faulty) { return :missed }
+  if shows_effect(@fault, @healthy) { :masked } else { :exposed }
+}
+
+fn shows_effect(fault: Fault, finding: Finding) -> Bool {
+  if fault is :no_overlap { return finding.trouble is none and finding.telling == 0 }
+  finding.saw_broken(fault.exposed_by.tests)
+}
+
+pub fn misses_no_fault(exhibits: [Exhibit]) -> Bool {
+  Fault.all.all(
+    fault => exhibits.any(exhibit => exhibit.fault == fault and exhibit.showing() is not :missed)
+  )
 }
 
 pub fn render(exhibits: [Exhibit]) -> Text {
@@ -38,9 +55,7 @@ pub fn render(exhibits: [Exhibit]) -> Text {
   page.line("DEMONSTRATION: each fault is injected, so this isn't how the storage behaves.")
   for exhibit in exhibits {
     page.line()
-    page.line(
-      "{label(exhibit.fault.name)}: {if exhibit.is_exposed() { "exposed" } else { "MISSED" }}"
-    )
+    page.line("{label(exhibit.fault.name)}: {exhibit.showing().word}")
     page.paragraph(exhibit.fault.effect, indent: 2)
     experiment = label(exhibit.faulty.experiment.name)
     page.columns(
@@ -61,9 +76,13 @@ pub fn render(exhibits: [Exhibit]) -> Text {
   }
 
   page.line()
-  page.line(
-    "{exhibits.count(exhibit => exhibit.is_exposed())} of {Fault.all.size} faults were exposed."
-  )
+  exposed = exhibits.count(exhibit => exhibit.showing() is :exposed)
+  masked = exhibits.count(exhibit => exhibit.showing() is :masked)
+  page.line("{exposed} of {Fault.all.size} faults were exposed.")
+  if masked > 0 {
+    page.line("{masked.with_noun("was", "were")} masked, and can't be shown here.")
+  }
+
   page.text
 }
 
@@ -77,5 +96,22 @@ test "a fault that goes unseen is called missed" {
     Exhibit { fault: each(Fault.rename_gap, :no_overlap), healthy: passed, faulty: passed },
   ]
   expect render(exhibits).contains(": MISSED\n")
-  expect not exposes_every_fault(exhibits)
+  expect not misses_no_fault(exhibits)
+}
+
+test "a fault is masked, and not exposed, if the storage fails without it" {
+  var exhibits = Fault.all.map(fault => {
+    healthy = Finding { experiment: fault.exposed_by, trials: 99, telling: 50 }
+    var faulty = Finding { ..healthy, telling: 0 }
+    if fault is not :no_overlap { faulty.add_violation(fault.exposed_by.tests, "broke") }
+    Exhibit { fault, healthy, faulty }
+  })
+
+  expect render(exhibits).ends_with("\n14 of 14 faults were exposed.\n")
+  fault = each(Fault.all)
+  exhibits[Int(fault)].healthy = exhibits[Int(fault)].faulty
+  text = render(exhibits)
+  expect text.contains("\n{label(fault.name)}: masked")
+  expect text.ends_with("\n13 of 14 faults were exposed.\n1 was masked, and can't be shown here.\n")
+  expect misses_no_fault(exhibits)
 }

@@ -107,7 +107,7 @@ fn demonstrate(folder: Path) -> u8 {
     scratch => exhibits = demonstration.run(folder, scratch),
   )
   Console.print(demonstration.render(exhibits).trim_end())
-  if not is_tidy { 2 } else if demonstration.exposes_every_fault(exhibits) { 0 } else { 1 }
+  if not is_tidy { 2 } else if demonstration.misses_no_fault(exhibits) { 0 } else { 1 }
 }
 
 // Ctrl-C cancels the work, which then cleans up and reports what it has.

@@ -1,4 +1,4 @@
-import system { Disk, FakeDisk, Fs }
+import system { Disk, FakeDisk, FileId, Fs, OpenFile }
 import unix { FakeMachine, FakeProcess, FileControl, FileInfo, Machine, Process }
 import ./bench { with_storage }
 
@@ -49,10 +49,63 @@ test "coarse times are measured, and hide writes" {
   expect measured(finding, "2 s") == ["precision of a stored time"]
 }
 
-test "a copy that writes out the hole is a violation" {
-  var finding = Finding { experiment: :holes }
-  with_storage([:filled_holes], storage => holes(edit storage, edit finding))
+// The fake disk has no holes. On this one a file takes only the space that was written, and the
+// kernel's copy skips zeros, which ext4's doesn't.
+type SparseDisk { writes: List<(FileId, Int)> = [] }
+
+fn SparseDisk.write(edit self, file: OpenFile, at: Int, data: [u8]) -> Disk.write_at {
+  @writes.push((file.id(), data.size))
+  Disk.write_at(file, at, data)
+}
+
+SparseDisk is Disk {
+  fn write_at(edit self, file: OpenFile, at: Int, data: [u8]) -> Disk.write_at {
+    @write(file, at, data)
+  }
+
+  fn copy_range(
+    edit self,
+    from: OpenFile,
+    at: Int,
+    to: OpenFile,
+    to_at: Int,
+    count: Int,
+  ) -> Disk.copy_range {
+    var chunk = List.filled(count, u8(0))
+    :ok(size) = Disk.read_at(from, at, edit chunk) else return :failed(:other)
+    if chunk != List.filled(count, u8(0)) { _ = @write(to, to_at, chunk[..size]) }
+    :ok(size)
+  }
+
+  forward open, open_like, open_to_change, open_above, save_target, draft, draft_in_turn, draft_like
+  forward create_to_replace, publish, read_at, read_at_yielding, sync, sync_yielding, resize
+  forward reserve, truncate_and_reopen, size, stat_file, lock, is_locked, sync_parent, unlink
+  forward keep_open, free_space, close, real_path
+}
+
+SparseDisk is FileInfo {
+  fn stat_of(self, file: OpenFile) -> FileInfo.stat_of {
+    :ok(metadata) = FileInfo.stat_of(file) else return :failed(:other)
+    written = @writes.sum(((id, size)) => if id == file.id() { size } else { 0 })
+    :ok(unix.Metadata { ..metadata, blocks: written / 512 })
+  }
+
+  forward stat, id_of, open_parent, read_folder, read_names, read_link_in, disk_space, get_attribute
+  forward read_attributes, check_access, has_writer_in, real_path_of, take_cause, forget_causes
+  forward are_new_files_private
+}
+
+test "a copy that writes out the hole is a violation, and one that keeps it isn't" {
+  var healthy = Finding { experiment: :holes }, finding = Finding { experiment: :holes }
+  with Disk, FileInfo = SparseDisk {} {
+    with_storage([], storage => holes(edit storage, edit healthy))
+    with_storage([:filled_holes], storage => holes(edit storage, edit finding))
+  }
+
+  expect healthy.violations == []
+  expect measured(healthy, "kept") == ["holes in a new file", "holes after copy_file_range"]
   expect finding.saw_broken(:holes_survive_copy)
+  expect finding.violations[0].example == "copy_file_range filled the hole"
   expect measured(finding, "filled").has("holes after copy_file_range")
 }
 

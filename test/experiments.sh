@@ -89,7 +89,12 @@ done
 reports 'truncate-and-rewrite +refuted +not tested'
 reports 'rewrite-kill: VIOLATION'
 
+# Storage that fills holes or repeats times by itself masks those two faults. No other may be masked.
+masked=
+grep -q '^holes: VIOLATION' report && masked=filled-holes
+grep -q '^timestamps: VIOLATION' report && masked="$masked coarse-times"
 "$PROGRAM" demo db > report || { cat report; exit 1; }
-reports '14 of 14 faults were exposed.'
+for fault in $masked; do reports "$fault: masked, .*"; done
+reports "$((14 - $(echo $masked | wc -w))) of 14 faults were exposed."
 
 test -z "$(ls -A db)"
