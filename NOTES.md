@@ -6,6 +6,8 @@
   experiment inconclusive.
 - **How much overlap is enough?** The spec only rules out none. A race needs 20 overlaps and a kill
   experiment needs 5 kills that landed mid-work, so that one lucky trial supports nothing.
+- **Does an overlap count if a process was preempted?** It's taken not to, since the calls may never
+  have met. A violation in it still counts. So with one CPU, most races are inconclusive.
 
 ## Rules that must always hold
 1. One violation refutes every strategy that relies on that behavior, whichever experiment saw it

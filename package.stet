@@ -3,7 +3,7 @@ stet 55 sha384:26ddffcae810c9e652173bd82c143449b901fbec22662ef3d37be99e9c436ea6b
 // All that this program may access. If its code needs more, stet check says what to add.
 limits src/main.stet
   may edit args
-  may read /proc/self/mountinfo
+  may read /proc/self/mountinfo, /proc/thread-self/status
   may run /proc/self/exe worker *
-  only src/main, src/site, src/storage, src/worker, src/workspace may use files
+  only src/main, src/preemption, src/site, src/storage, src/worker, src/workspace may use files
   only src/crew may use programs

@@ -128,7 +128,9 @@ fn inspect(
 }
 
 fn judge(race: Race, log: Log, flaws: [records.Flaw], edit finding: Finding) {
-  finding.add_trials(log.turns.size, turns.count_overlaps(log.turns))
+  claim finding.telling == old finding.telling + turns.count_meetings(log.turns)
+
+  finding.add_trials(log.turns.size, turns.count_meetings(log.turns))
   found = turns.symptoms(log.turns, has_every_save: log.troubles.is_empty())
   rehearsed = if race is :saving(protocol) { protocol.rehearses } else { none }
   for flaw in flaws {

@@ -23,8 +23,9 @@ pub data Turn {
   process: Int,
   outcome: Outcome,
   whole: Span,
-  contested: Span,     // the part that's under test, such as just the rename of a save
-  held: Span? = none,  // from after a lock was granted until before it was released
+  contested: Span,           // the part that's under test, such as just the rename of a save
+  held: Span? = none,        // from after a lock was granted until before it was released
+  ran_freely: Bool = false,  // its process is known not to have been preempted during it
 }
 
 fn Turn.is_change(self) -> Bool { @outcome is :saved | :locked }
@@ -43,6 +44,19 @@ spec fn is_real_race(a: Turn, b: Turn) -> Bool {
     and (a.outcome is :saved | :locked or b.outcome is :saved | :locked)
     and a.contested.start < b.contested.end
     and b.contested.start < a.contested.end
+}
+
+// Counts the overlaps in which the calls really met. The span of a call whose process was preempted
+// may be mostly time spent outside the call.
+pub fn count_meetings(turns: [Turn]) -> Size {
+  claim result <= turns.size
+  claim if result > 0 {
+    any a in turns {
+      any b in turns { is_real_race(a, b) and a.ran_freely and b.ran_freely }
+    }
+  }
+
+  count_overlaps(turns.filter(turn => turn.ran_freely))
 }
 
 // Counts pairs of turns that raced. A turn is in one pair at most, so a process that stalls through

@@ -21,6 +21,16 @@ test "only the contested part of a turn can overlap" {
   expect count_overlaps([save, turn(1, :saw(0), 10, 20)]) == 0
 }
 
+test "calls met only if neither process was preempted" {
+  (first, second) = (each(false, true), each(false, true))
+  turns = [
+    Turn { ..turn(0, :saved, 0, 5), ran_freely: first },
+    Turn { ..turn(1, :saw(1), 4, 9), ran_freely: second },
+  ]
+  expect count_overlaps(turns) == 1
+  expect count_meetings(turns) == if first and second { 1 } else { 0 }
+}
+
 test "a stalled process is one overlap" {
   reads = List.filled_by(1000, i => turn(1, :saw(0), 1 + 2 * i, 2 + 2 * i))
   expect count_overlaps(reads + [turn(0, :saved, 0, 5000)]) == 1

@@ -6,6 +6,7 @@ import json { Json }
 import system
 import tasks
 import ./faults { Fault }
+import ./preemption { Diary }
 import ./protocols { Protocol }
 import ./records { Record }
 import ./storage { File, Lock, LockKind, Storage, Trouble }
@@ -83,12 +84,15 @@ fn obey(order: Order, edit storage: Storage, edit holdings: Holdings) -> Reply {
       :done
     }
     :race(role, process, span) => {
-      var log = Log {}
-      race(role, process, span, edit storage, edit log.turns) catch trouble {
-        log.troubles.push(trouble)
+      var diary = Diary.open(), troubles = List<Trouble>()
+      {
+        race(role, process, span, edit storage, edit diary)
+        diary.check()
+      } catch trouble {
+        troubles.push(trouble)
       }
 
-      :raced(log)
+      :raced(Log { turns: diary.turns, troubles })
     }
     :save_until_killed(protocol, pause_at) => {
       save_until_killed(protocol, pause_at, edit storage)
@@ -126,14 +130,14 @@ fn end_step(edit steps: Int, pause_at: Int?) {
   }
 }
 
-fn race(role: Role, process: Int, span: Span, edit storage: Storage, edit turns: List<Turn>) {
+fn race(role: Role, process: Int, span: Span, edit storage: Storage, edit diary: Diary) {
   match role {
     :save(protocol) => repeat(span, max_saves(protocol), number => {
-      turns.push(protocol.save(edit storage, Record { writer: process, number }, () => {}))
+      diary.add(protocol.save(edit storage, Record { writer: process, number }, () => {}))
       give_way(protocol)
     })
     :load(protocol) => repeat(span, max_turns, number => {
-      turns.push(protocol.load(edit storage, process))
+      diary.add(protocol.load(edit storage, process))
       give_way(protocol)
 
       // Cached loads can be so quick that they'd all be over before one slow save is.
@@ -142,7 +146,7 @@ fn race(role: Role, process: Int, span: Span, edit storage: Storage, edit turns:
     :contend(kind) => {
       lock = storage.open_lock(kind)
       repeat(span, max_turns, _ => {
-        turns.push(protocols.contend(storage, lock, process))
+        diary.add(protocols.contend(storage, lock, process))
         _ = tasks.sleep(10us)
       })
     }

@@ -2,6 +2,7 @@
 # Runs experiments with real processes on real storage, both healthy and with faults. Races compete
 # for CPUs, so they're all in this one script.
 set -eu
+if [ "$(nproc)" -lt 2 ]; then echo "calls can't meet on one CPU" > "$SKIP_FILE"; exit 0; fi
 mkdir db
 
 survey() { "$PROGRAM" survey db "$@" > report; }
@@ -45,6 +46,14 @@ done
 survey --only rename-race --fault rename-gap --fault no-overlap
 reports 'rename-race: inconclusive'
 reports 'Trials: .*, overlaps: 0, .*'
+
+# On one CPU, calls that never wait for a disk overlap only when one is preempted, and never meet.
+if [ "$(stat -f -c %T /dev/shm)" = tmpfs ] && in_memory=$(mktemp -d -p /dev/shm); then
+  trap 'rm -rf "$in_memory"' EXIT
+  cpu=$(taskset -cp $$ | sed 's/.*[ ,-]//')
+  taskset -c "$cpu" "$PROGRAM" survey "$in_memory" --only rename-race > report
+  reports 'rename-race: inconclusive'
+fi
 
 survey --only flock-kill --only range-lock-kill --only write-kill
 for kill in flock-kill range-lock-kill write-kill; do reports "$kill: no violation"; done
