@@ -34,6 +34,8 @@
 - No strategy relies on holes surviving a copy, so that result changes no verdict.
 - A worker that's silent for 60 s, or a wait of 30 s for a lock in a race, ends its experiment as
   inconclusive.
+- A race is crowded if preempted turns took a fifth of its racers' time. It then runs for at least a
+  second per unit of effort, unless it sees its violation, and the report warns at its top.
 - `demo` calls a fault masked, and not exposed, if the run without it went wrong in the same way, as
   filled-holes is on ext4. A masked fault isn't a missed one, so the exit code is still 0.
 - `compare` ignores counts of trials, and never pools the two surveys' evidence.

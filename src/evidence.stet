@@ -12,6 +12,8 @@ pub data Finding {
   experiment: Experiment,
   trials: Size = 0,
   telling: Size = 0,                 // the trials that could have shown a violation
+  turn_micros: Size = 0,             // how long the racers' turns took in all
+  preempted_micros: Size = 0,        // the part of that for turns that were preempted
   violations: List<Violation> = [],  // of any behavior, and not just the one that it tests
   measurements: List<Measurement> = [],
   trouble: Text? = none,  // why it broke off, if it did
@@ -19,6 +21,12 @@ pub data Finding {
 
 pub fn Finding.saw_broken(self, behavior: Behavior) -> Bool {
   @violations.any(violation => violation.behavior == behavior)
+}
+
+// Whether the racers were short of CPUs. With one each, preempted turns take under a tenth of the
+// time.
+pub fn Finding.was_crowded(self) -> Bool {
+  @preempted_micros > 0 and 5 * @preempted_micros >= @turn_micros
 }
 
 pub fn Finding.add_trials(edit self, trials: Size, telling: Size) {

@@ -57,7 +57,10 @@ pub fn run(
 fn wants_more(finding: Finding, elapsed: Duration, effort: Int) -> Bool {
   if finding.saw_broken(finding.experiment.tests) { return false }
   if not verdicts.is_conclusive(finding) { return elapsed < time_for_enough * effort }
-  finding.telling < plenty * effort and elapsed < time_for_plenty * effort
+
+  // Crowded racers meet far less often, and so would miss a rare violation in the usual rounds.
+  (finding.telling < plenty * effort or finding.was_crowded())
+    and elapsed < time_for_plenty * effort
 }
 
 fn run_round(
@@ -75,6 +78,7 @@ fn run_round(
   }
 
   var log = gather(race, edit workers, length, in_turn: storage.faults.has(:no_overlap))
+  note_time(log.turns, edit finding)
   var flaws = List<records.Flaw>()
   if race is :saving(protocol) and log.troubles.is_empty() {
     flaws = inspect(protocol, edit storage, edit log.turns) catch trouble {
@@ -109,6 +113,15 @@ fn gather(race: Race, edit workers: [Worker], length: Duration, in_turn: Bool) -
   }
 
   all
+}
+
+fn note_time(turns: [Turn], edit finding: Finding) {
+  finding.turn_micros += micros_taken(turns)
+  finding.preempted_micros += micros_taken(turns.filter(turn => not turn.ran_freely))
+}
+
+fn micros_taken(turns: [Turn]) -> Int {
+  turns.sum(turn => turn.whole.end - turn.whole.start) / 1000
 }
 
 // Loads once more when everyone has stopped, and audits a journal record by record.

@@ -52,6 +52,27 @@ test "an update that's lost under a shared lock is the lock's fault" {
     == [Behavior.range_lock_excludes, :range_update_works]
 }
 
+test "an overlap with a preempted process doesn't count, but what it showed does" {
+  ran_freely = each(false, true)
+  save = Turn { ..turn(0, :saved, 0), ran_freely: true }
+  load = Turn { ..turn(1, :damaged, 2), ran_freely }
+  var finding = Finding { experiment: :overwrite_race }
+  judge(:saving(:bare_overwrite), Log { turns: [save, load] }, [], edit finding)
+  expect finding.telling == if ran_freely { 1 } else { 0 }
+  expect finding.saw_broken(:atomic_overwrite)
+}
+
+test "a crowded race goes on for its whole second, however many overlaps it has" {
+  free = Turn { ..turn(0, :saved, 0), whole: Span { start: 0, end: 8000 }, ran_freely: true }
+  preempted = Turn { ..turn(1, :saw(1), 0), whole: Span { start: 9000, end: 11_000 } }
+  var finding = Finding { experiment: :overwrite_race, trials: 9000, telling: 2000 }
+  note_time([free, preempted], edit finding)
+  expect (finding.turn_micros, finding.preempted_micros) == (10, 2)
+  expect wants_more(finding, 999ms, 1) and not wants_more(finding, 1s, 1)
+  note_time([free], edit finding)
+  expect not wants_more(finding, 0s, 1)
+}
+
 test "a race tries longest when it has too few overlaps for a result" {
   (overlaps, last_moment) = each((19, 4999ms), (20, 999ms), (199, 999ms))
   finding = Finding { experiment: :rename_race, trials: 1000, telling: overlaps }

@@ -52,6 +52,10 @@ pub fn add_circumstances(edit page: Page, survey: Survey) {
     page.line(
       "With one CPU, calls overlap only when one is paused, so a clean race is weaker evidence."
     )
+  } else if survey.findings.any(finding => finding.was_crowded()) {
+    page.line(
+      "Racers were often preempted, as on a busy machine, so a clean race is weaker evidence."
+    )
   }
 
   if survey.was_interrupted { page.line("INTERRUPTED before it finished") }
@@ -88,6 +92,10 @@ fn add_finding(edit page: Page, survey: Survey, finding: Finding) {
   page.paragraph("Tests {label(experiment.tests.name)}: {experiment.tests.statement}", indent: 2)
   page.paragraph(experiment.procedure, indent: 2)
   page.line("  {tally(finding)}")
+  if finding.was_crowded() {
+    page.line("  Its racers were often preempted, and overlaps at those times weren't counted.")
+  }
+
   for violation in finding.violations {
     times = violation.count.with_noun("time", "times")
     page.paragraph(

@@ -63,6 +63,23 @@ test "a survey on one CPU warns that its races are weak" {
   expect render(survey).contains("With one CPU") == (survey.site.cpus == 1)
 }
 
+test "a survey warns if preempted turns took a fifth of any race's time" {
+  preempted_micros = each(0, 199, 200, 1000)
+  var survey = clean_survey()
+  survey.findings[Int(Experiment.rename_race)].turn_micros = 1_000_000
+  survey.findings[Int(Experiment.overwrite_race)] = Finding {
+    experiment: :overwrite_race,
+    turn_micros: 1000,
+    preempted_micros,
+  }
+
+  lines = lines_of(survey)
+  is_crowded = preempted_micros >= 200
+  expect lines[3].starts_with("Racers were often preempted") == is_crowded
+  expect lines.count(line => line.starts_with("Its racers were often"))
+    == if is_crowded { 1 } else { 0 }
+}
+
 test shell_word {
   "/mnt/db-1"      => "/mnt/db-1"
   "/mnt/ann's $db" => `'/mnt/ann'\''s $db'`

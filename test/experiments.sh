@@ -53,6 +53,7 @@ if [ "$(stat -f -c %T /dev/shm)" = tmpfs ] && in_memory=$(mktemp -d -p /dev/shm)
   cpu=$(taskset -cp $$ | sed 's/.*[ ,-]//')
   taskset -c "$cpu" "$PROGRAM" survey "$in_memory" --only rename-race > report
   reports 'rename-race: inconclusive'
+  reports 'Its racers were often preempted, .*'
 fi
 
 survey --only flock-kill --only range-lock-kill --only write-kill
