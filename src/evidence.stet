@@ -53,13 +53,27 @@ pub fn Finding.add_violation(edit self, behavior: Behavior, example: Str, count:
 // What goes wrong in a rehearsal counts against the strategy, and also against the behavior behind
 // it, which other strategies may rely on. A behavior that's listed twice is charged once.
 pub fn Finding.charge(edit self, behaviors: [Behavior?], example: Str, count: Positive = 1) {
-  for behavior in Behavior.all {
+  claim every other: Behavior {
+    @saw_broken(other) == (behaviors.has(other) or (old self).saw_broken(other))
+  }
+
+  for done, behavior in Behavior.all {
+    invariant every other: Behavior {
+      @saw_broken(other)
+        == ((Int(other) < done and behaviors.has(other)) or (old self).saw_broken(other))
+    }
+
     if behaviors.has(behavior) { @add_violation(behavior, example, count) }
   }
 }
 
 // Counts one telling trial of the experiment's own behavior, which went wrong unless `is_right`.
 pub fn Finding.check(edit self, is_right: Bool, otherwise: Str) {
+  claim every other: Behavior {
+    @saw_broken(other)
+      == ((not is_right and other == @experiment.tests) or (old self).saw_broken(other))
+  }
+
   @add_trials(1, 1)
   if not is_right { @add_violation(@experiment.tests, otherwise) }
 }

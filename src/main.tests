@@ -1,5 +1,6 @@
 // These tests run the real main on a simulated machine, and its workers too. Races need a clock
 // that moves while processes compute, so the scripts in test/ run those.
+import tasks
 import server/scenarios { CommandResult, read_file, run_command }
 
 test "clean says what it kept, and why" with scenarios {
@@ -112,6 +113,32 @@ test "killing the holder of a lock that excludes nobody doesn't count" with scen
       expect run_command(command).stdout.contains("Trials: 8, kills mid-work: 8\n")
       expect run_command("{command} --fault ignored-locks").stdout
         .contains("Trials: 8, kills mid-work: 0\n")
+    },
+  )
+}
+
+fn broken_worker(hangs: Bool) -> u8 {
+  if hangs { _ = tasks.sleep(forever) }
+  1
+}
+
+test "a worker that dies, or is silent for 60 s, leaves its experiment inconclusive"
+    with scenarios {
+  (experiment, hangs) =
+    (each("rename-race", "journal-kill", "flock-kill", "visibility"), each(false, true))
+  scenarios.run(
+    main,
+    autostart: false,
+    files: [("db/main", "mine")],
+    other_programs: _ => broken_worker(hangs),
+    () => {
+      start = Clock.monotonic()
+      result = run_command("survey db --only {experiment}")
+      expect result.exit_code == 0
+      expect result.stdout.contains("\n{experiment}: inconclusive\n")
+      expect result.stdout.contains("Broke off: a worker ")
+      expect (Clock.monotonic() - start).seconds() == if hangs { 60 } else { 0 }
+      expect run_command("clean db").stdout == "Nothing to clean.\n"
     },
   )
 }

@@ -70,6 +70,11 @@ fn run_round(
   length: Duration,
   edit finding: Finding,
 ) {
+  // If any racer broke off, so does the experiment.
+  claim if succeeds {
+    every gather returned gathered { gathered.troubles.is_empty() }
+  }
+
   storage.reset()
   match race {
     :saving(protocol) => protocol.prepare(storage)
@@ -143,6 +148,18 @@ fn inspect(
 fn judge(race: Race, log: Log, flaws: [records.Flaw], edit finding: Finding) {
   claim finding.telling == old finding.telling + turns.count_meetings(log.turns)
 
+  // A round never undoes what an earlier one saw.
+  claim every behavior: Behavior {
+    if (old finding).saw_broken(behavior) { finding.saw_broken(behavior) }
+  }
+
+  // One reader that found no whole value is enough, whether or not it overlapped anything.
+  claim if race is :saving(protocol)
+      and log.turns.any(turn => turn.outcome is :missing | :damaged) {
+    finding.saw_broken(protocol.keeps_whole)
+      and if protocol.rehearses is some(whole) { finding.saw_broken(whole) }
+  }
+
   finding.add_trials(log.turns.size, turns.count_meetings(log.turns))
   found = turns.symptoms(log.turns, has_every_save: log.troubles.is_empty())
   rehearsed = if race is :saving(protocol) { protocol.rehearses } else { none }
@@ -152,7 +169,14 @@ fn judge(race: Race, log: Log, flaws: [records.Flaw], edit finding: Finding) {
 
   // A shared lock loses updates and a flawed journal loses records. Neither is a stale read.
   is_explained = found.has(:shared_lock) or not flaws.is_empty()
-  for symptom in Symptom.all {
+  for done, symptom in Symptom.all {
+    invariant every earlier: Symptom {
+      if Int(earlier) < done and found.has(earlier) {
+        (if cause(race, earlier, is_explained) is some(behavior) { finding.saw_broken(behavior) })
+          and if rehearsed is some(whole) { finding.saw_broken(whole) }
+      }
+    }
+
     count = found.count(one => one == symptom)
     if count == 0 { continue }
     finding.charge([cause(race, symptom, is_explained), rehearsed], symptom.description, count)

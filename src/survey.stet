@@ -47,6 +47,14 @@ pub fn run_experiment(
   effort: Effort,
   faults: [Fault],
 ) -> Finding {
+  // An experiment that broke off always says so, and so supports nothing.
+  claim if dispatch failed _ { result.trouble is not none }
+
+  // If what stopped it was itself a violation, such as a sync that was refused, that's recorded.
+  claim every dispatch failed trouble {
+    if trouble.violates is some(behavior) { result.saw_broken(behavior) }
+  }
+
   launcher = Launcher { folder, briefing: Briefing { token: workspace.token, faults } }
   var storage = Storage(workspace, faults), finding = Finding { experiment }
   storage.reset()

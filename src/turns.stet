@@ -46,15 +46,18 @@ spec fn is_real_race(a: Turn, b: Turn) -> Bool {
     and b.contested.start < a.contested.end
 }
 
+// How many of the turns raced another of them. Each overlap that's counted needs two of its own.
+spec fn count_racers(turns: [Turn]) -> Int { turns.count(turn => raced_any(turn, turns)) }
+
+spec fn raced_any(turn: Turn, turns: [Turn]) -> Bool {
+  any other in turns { is_real_race(turn, other) }
+}
+
 // Counts the overlaps in which the calls really met. The span of a call whose process was preempted
 // may be mostly time spent outside the call.
 pub fn count_meetings(turns: [Turn]) -> Size {
   claim result <= turns.size
-  claim if result > 0 {
-    any a in turns {
-      any b in turns { is_real_race(a, b) and a.ran_freely and b.ran_freely }
-    }
-  }
+  claim 2 * result <= count_racers(turns.filter(turn => turn.ran_freely))
 
   count_overlaps(turns.filter(turn => turn.ran_freely))
 }
@@ -63,19 +66,23 @@ pub fn count_meetings(turns: [Turn]) -> Size {
 // a thousand of another's turns adds one overlap, and not a thousand.
 pub fn count_overlaps(turns: [Turn]) -> Size {
   claim result <= turns.size
-  claim if result > 0 {
-    any a in turns {
-      any b in turns { is_real_race(a, b) }
-    }
-  }
+  claim 2 * result <= count_racers(turns)
 
   var unpaired = List<Turn>(), pairs: Size = 0
-  for turn in turns.sorted_by(later => later.contested.start) {
+  by_start = turns.sorted_by(later => later.contested.start)
+  for done, turn in by_start {
     invariant every earlier in unpaired { turns.has(earlier) }
+    invariant 2 * pairs + unpaired.count(one => raced_any(one, turns))
+      <= by_start[..done].count(one => raced_any(one, turns))
 
+    spec waiting = unpaired.count(one => raced_any(one, turns))
     unpaired.retain(earlier => earlier.contested.end > turn.contested.start)
+    prove unpaired.count(one => raced_any(one, turns)) <= waiting
     if unpaired.find_where(earlier => earlier.races(turn)) is some(at) {
+      prove turns.has(turn) and turns.has(unpaired[at])
+      prove raced_any(unpaired[at], turns) and raced_any(turn, turns)
       unpaired.remove(at)
+      prove unpaired.count(one => raced_any(one, turns)) < waiting
       pairs += 1
     } else {
       unpaired.push(turn)
@@ -96,6 +103,9 @@ pub table Symptom | description: Str {
 // Returns a symptom for each time that something went wrong. If a process broke off, pass false for
 // `has_every_save`, since a load may rightly have seen a save that no turn records.
 pub fn symptoms(turns: [Turn], has_every_save: Bool) -> List<Symptom> {
+  claim result.has(:missing) == turns.any(turn => turn.outcome is :missing)
+  claim result.has(:damaged) == turns.any(turn => turn.outcome is :damaged)
+
   saves = turns.filter(turn => turn.outcome is :saved)
   starts = saves.map(save => save.whole.start).sorted()
   ends = saves.map(save => save.whole.end).sorted()
