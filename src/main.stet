@@ -5,7 +5,7 @@ import io
 import json
 import printf
 import sockets { Signals }
-import system { Fs }
+import system { Disk, Fs }
 import ./catalog { Experiment }
 import ./comparison
 import ./demonstration
@@ -19,6 +19,16 @@ import ./workspace { Workspace }
 // Nothing is removed or renamed except by the workspace, and by a save under a name that was free.
 claim never uses Fs.remove except [Workspace.remove, Workspace.dismantle, io.save_new]
 claim never uses Fs.rename except [Workspace.rename, io.save_new]
+
+// Nor does anything else open a file to change it. The last two only open folders.
+claim never uses Disk.open except [
+  Workspace.open,
+  Workspace.open_to_append,
+  io.save_new,
+  files.read,
+  io.Folder.open_to_edit,
+  io.Folder.subfolder,
+]
 
 // How long a survey has to clean up and report after Ctrl-C.
 const grace = 30s

@@ -1,7 +1,8 @@
 // These tests run the real main on a simulated machine, and its workers too. Races need a clock
 // that moves while processes compute, so the scripts in test/ run those.
 import tasks
-import server/scenarios { CommandResult, read_file, run_command }
+import unix
+import server/scenarios { CommandResult, read_file, run_command, start_command }
 
 test "clean says what it kept, and why" with scenarios {
   files: [(Str, [u8])] = [("tidy/notes", "mine"), ("odd/.surveyor-0123456789abcdef/notes", "mine")]
@@ -139,6 +140,29 @@ test "a worker that dies, or is silent for 60 s, leaves its experiment inconclus
       expect result.stdout.contains("Broke off: a worker ")
       expect (Clock.monotonic() - start).seconds() == if hangs { 60 } else { 0 }
       expect run_command("clean db").stdout == "Nothing to clean.\n"
+    },
+  )
+}
+
+test "each signal ends a survey that still saves, reports and cleans up" with scenarios {
+  (signal, exit_code) = each((unix.SignalKind.hup, 129), (:int, 130), (:term, 143))
+  scenarios.run(
+    main,
+    autostart: false,
+    files: [("db/main", "mine")],
+    other_programs: _ => broken_worker(true),
+    () => {
+      running = start_command("survey db --only visibility --only names --save a.json")
+      expect running.wait_for_exit(1s) is none
+      running.signal(signal)
+      expect running.wait_for_exit(10s) == exit_code
+      report = running.stdout()
+      expect report.contains("\nINTERRUPTED")
+        and report.contains("Broke off: the survey was interrupted.")
+      expect not report.contains("\nnames: ")
+      expect run_command("show a.json").stdout == report
+      expect run_command("clean db").stdout == "Nothing to clean.\n"
+      expect read_file("db/main") == "mine"
     },
   )
 }

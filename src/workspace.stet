@@ -116,7 +116,22 @@ fn Workspace.read_marker(self) -> Marker {
   fail @folder.error("", :invalid)
 }
 
+// Whether a place is that file of this workspace. No link is followed to a place that's `:below`.
+// std turns a name that has a slash into a NUL, which names nothing.
+spec fn Workspace.owns(self, place: system.At, name: Name) -> Bool {
+  place is :below(folder, bytes)
+    and folder == @folder.handle.id()
+    and (bytes == system.raw_name_bytes(file_name(@token, name)) or bytes == "\0")
+}
+
+spec fn was_seen_to_have_one_name() -> Bool {
+  last FileInfo.stat_of returned :ok(metadata) and metadata.links <= 1
+}
+
 pub fn Workspace.open(self, name: Name, mode: OpenMode) -> OpenFile {
+  claim before Disk.open(place, how, _) { @owns(place, name) and how == mode }
+  claim if succeeds and mode is not :read | :create_new { was_seen_to_have_one_name() }
+
   match Disk.open(@at(name), mode, :private) {
     :ok(file) => if mode is :read | :create_new { file } else { unless_linked(file) }
     :failed(reason) => fail reason
@@ -124,6 +139,9 @@ pub fn Workspace.open(self, name: Name, mode: OpenMode) -> OpenFile {
 }
 
 pub fn Workspace.open_to_append(self, name: Name) -> OpenFile {
+  claim before FileControl.open_append(place, _) { @owns(place, name) }
+  claim if succeeds { was_seen_to_have_one_name() }
+
   match FileControl.open_append(@at(name), 0o600) {
     :ok(file) => unless_linked(file)
     :failed(reason) => fail reason
@@ -141,6 +159,8 @@ fn unless_linked(take file: OpenFile) -> OpenFile {
 }
 
 pub fn Workspace.rename(self, from: Name, to: Name) {
+  claim before Fs.rename(source, target) { @owns(source, from) and @owns(target, to) }
+
   if Fs.rename(@at(from), @at(to)) is :failed(reason) { fail reason }
 }
 

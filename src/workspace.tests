@@ -49,7 +49,8 @@ test "a link under one of the surveyor's names is neither written nor removed" {
   token = abandon()
   top().save("precious", "mine")
   top().remove(place(token, :main))
-  if each(true, false) {
+  is_hard = each(true, false)
+  if is_hard {
     file_details.make_hard_link_in(top(), "precious", place(token, :main))
   } else {
     file_details.make_symlink_below(top(), place(token, :main), "../precious")
@@ -58,6 +59,7 @@ test "a link under one of the surveyor's names is neither written nor removed" {
   workspace = Workspace.join(top(), token)
   expect workspace.open(:main, each(OpenMode.write, :open_or_create)) fails
   expect workspace.open_to_append(:main) fails
+  if not is_hard { expect workspace.open(:main, :read) fails }
   expect reasons()[0].ends_with("{token}-main")
   expect top().read_text("precious") == "mine"
 }
@@ -87,6 +89,30 @@ test "a running survey keeps its workspace, even where locks don't work" {
   expect reasons()[0].starts_with("its survey may still be running")
   expect workspace.dismantle(top()) is none
   expect top().list_names().is_empty()
+}
+
+test "a survey is taken to have ended only if its process is gone, or is now another" {
+  _ = abandon()
+  process = unix.ProcessInfo { name: "surveyor", parent: 1, memory: none }
+  (answer, has_ended): (Machine.process, Bool) = each(
+    (:failed(:missing), true),
+    (:ok(unix.ProcessInfo { ..process, start_time: 2 }), true),
+    (:ok(unix.ProcessInfo { ..process, start_time: 1 }), false),
+    (:ok(process), false),
+    (:failed(:denied), false),
+  )
+
+  Machine.process.answer_next(answer)
+  expect reasons()
+    == [if has_ended { "removed" } else { "its survey may still be running, as process 999999" }]
+  expect top().list_names().is_empty() == has_ended
+}
+
+test "a cleanup that's cut short leaves the marker, so that the next can finish" {
+  _ = abandon()
+  for _ in 0..each(1, 5) { FileControl.remove_in.answer_next(:failed(:other)) }
+  expect reasons()[0].starts_with("it holds things")
+  expect reasons() == ["removed"]
 }
 
 test "another machine's workspace is left alone" {
