@@ -95,6 +95,7 @@ test "a fault that goes unseen is called missed" {
   exhibits = [
     Exhibit { fault: each(Fault.rename_gap, :no_overlap), healthy: passed, faulty: passed },
   ]
+  expect render(exhibits).starts_with("DEMONSTRATION")
   expect render(exhibits).contains(": MISSED\n")
   expect not misses_no_fault(exhibits)
 }

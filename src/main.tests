@@ -166,3 +166,29 @@ test "each signal ends a survey that still saves, reports and cleans up" with sc
     },
   )
 }
+
+// Says that it has done each order, and does none.
+fn idle_worker() -> u8 {
+  io.each_stdin_line(_ => {
+    Console.print(json.encode(worker.Reply.done))
+    _ = system.Stdout.flush()
+  }) catch _ {
+    return 1
+  }
+
+  0
+}
+
+test "a write that never shows is noticed by the old handle and by the new, every time"
+    with scenarios {
+  scenarios.run(
+    main,
+    autostart: false,
+    files: [("db/main", "mine")],
+    other_programs: _ => idle_worker(),
+    () => {
+      expect run_command("survey db --only visibility").stdout
+        .contains("Broke writes-visible 200 times.")
+    },
+  )
+}

@@ -115,3 +115,41 @@ test describe_step {
   some(999_998)   => "1 ms"
   some(4_000_031) => "4 ms"
 }
+
+test "each sync probe makes its call, and a refusal counts against its own behavior" {
+  is_folder = each(false, true)
+  var finding = Finding { experiment: if is_folder { :folder_sync } else { :file_sync } }
+  with_storage([], storage => {
+    Disk.sync.answer_next(:failed(:unsupported))
+    _ = (if is_folder {
+      folder_sync(storage, edit finding)
+    } else {
+      file_sync(storage, edit finding)
+    }) catch trouble {
+      expect trouble.violates == finding.experiment.tests
+    }
+  })
+
+  expect finding.telling == 0
+}
+
+test "each read of the deletion probe is checked" {
+  var finding = Finding { experiment: :deletion }
+  with_storage([], storage => {
+    for _ in 0..5 { Disk.read_at.answer_next(:ok(0)) }
+    deletion(edit storage, edit finding)
+  })
+
+  expect finding.violations.map(violation => violation.count) == [5]
+}
+
+test "names collide if the second is accepted and the first loses its contents" {
+  var finding = Finding { experiment: :names }
+  with_storage([], storage => {
+    Disk.read_at.answer_next(:ok(0))
+    names(edit storage, edit finding)
+  })
+
+  expect finding.saw_broken(:names_distinct)
+  expect measured(finding, "collide") == ["names that differ by ASCII case"]
+}

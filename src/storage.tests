@@ -1,4 +1,4 @@
-import system { FakeDisk }
+import system { FakeDisk, Fs }
 import unix { FakeMachine, FakeProcess }
 import ./bench { with_storage }
 
@@ -36,6 +36,20 @@ test "a lock that isn't offered is a violation, and another failure isn't" {
     expect storage.try_lock(lock) fails Trouble { violates: some(:flock_excludes), .. }
     FileControl.flock.answer_next(:failed(:too_many))
     expect storage.try_lock(lock) fails Trouble { violates: none, .. }
+  })
+}
+
+test "a rename or an append that isn't offered is a violation, and so is a handle that has gone" {
+  with_storage([], storage => {
+    file = storage.create(:main)
+    Fs.rename.answer_next(:failed(:unsupported))
+    expect storage.rename(:main, :draft) fails Trouble { violates: some(:atomic_rename), .. }
+    FileControl.append.answer_next(:failed(:unsupported))
+    expect storage.append(file, "a") fails Trouble { violates: some(:atomic_append), .. }
+    Disk.read_at.answer_next(:failed(:missing))
+    expect file.read_at(0, 1) fails Trouble { violates: some(:open_file_survives), .. }
+    Disk.read_at.answer_next(:failed(:other))
+    expect file.read_at(0, 1) fails Trouble { violates: none, .. }
   })
 }
 
