@@ -1,5 +1,12 @@
+import system { Disk, FakeDisk, Fs }
+import unix { FakeMachine, FakeProcess, FileControl, FileInfo, Machine, Process }
+import ./bench { with_storage }
 import ./catalog { Experiment }
 import ./turns { Outcome }
+
+with Fs, Disk, FileInfo, FileControl = FakeDisk.new(),
+  Process = FakeProcess.new(),
+  Machine = FakeMachine.new()
 
 fn turn(process: Int, outcome: Outcome, start: Int) -> Turn {
   span = Span { start, end: start + 5 }
@@ -43,6 +50,8 @@ test "a rehearsal's failure counts against its cause too" {
     == [Behavior.atomic_rename, :replace_works]
   expect blamed(:rewrite_race, :rewrite, Log { turns: [turn(1, :damaged, 0)] })
     == [Behavior.rewrite_works]
+  expect blamed(:journal_race, :journal, Log {}, [records.Flaw { count: 1, description: "lost" }])
+    == [Behavior.atomic_append, :journal_works]
 }
 
 test "an update that's lost under a shared lock is the lock's fault" {
@@ -79,4 +88,31 @@ test "a race tries longest when it has too few overlaps for a result" {
   expect wants_more(finding, last_moment, 1)
   expect not wants_more(finding, last_moment + 1ms, 1)
   expect not wants_more(Finding { ..finding, telling: 200 }, 0s, 1)
+}
+
+test "a race has the savers that its procedure describes, and the rest load" {
+  (protocol, savers): (Protocol, Int) = each(
+    (:bare_rename, 1),
+    (:bare_overwrite, 1),
+    (:bare_append, 3),
+    (:replace, 1),
+    (:journal, 2),
+    (:flock_update, 2),
+    (:range_update, 2),
+    (:rewrite, 1),
+  )
+
+  roles = List.filled_by(racers, process => Race.saving(protocol).role(process))
+  expect roles.count(role => role == :save(protocol)) == savers
+  expect roles.count(role => role == :load(protocol)) == 3 - savers
+}
+
+test "a last save that was lost is noticed, though no racer loaded after it" {
+  var log = Log { turns: [turn(0, :saved, -10)] }
+  with_storage([], storage => {
+    Protocol.replace.prepare(storage)
+    expect inspect(:replace, edit storage, edit log.turns) == []
+  })
+
+  expect blamed(:replace_race, :replace, log) == [Behavior.writes_visible, :replace_works]
 }

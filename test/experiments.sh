@@ -5,7 +5,11 @@ set -eu
 if [ "$(nproc)" -lt 2 ]; then echo "calls can't meet on one CPU" > "$SKIP_FILE"; exit 0; fi
 mkdir db
 
-survey() { "$PROGRAM" survey db "$@" > report; }
+# Whatever a survey finds, power comes up only in the column and the notice that call it untested.
+survey() {
+  "$PROGRAM" survey db "$@" > report
+  [ "$(grep -oiE 'power|durab' report | wc -l)" = 2 ] || { echo "power loss in:"; cat report; exit 1; }
+}
 
 # Looks for a line of the report that matches a pattern from end to end.
 reports() {

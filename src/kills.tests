@@ -1,0 +1,61 @@
+import system { Disk, FakeDisk, Fs }
+import unix { FakeMachine, FakeProcess, FileControl, FileInfo, Machine, Process }
+import ./bench { with_storage }
+
+with Fs, Disk, FileInfo, FileControl = FakeDisk.new(),
+  Process = FakeProcess.new(),
+  Machine = FakeMachine.new()
+
+fn blamed(finding: Finding) -> List<Behavior> {
+  finding.violations.map(violation => violation.behavior)
+}
+
+fn save_times(count: Int, protocol: Protocol, edit storage: Storage) {
+  protocol.prepare(storage)
+  for number in 1..=count {
+    _ = protocol.save(edit storage, Record { writer: 0, number }, () => {})
+  }
+}
+
+test "what a kill left counts against the strategy, and against the cause if that's known" {
+  var finding = Finding { experiment: :replace_kill }
+  (saved, is_removed, expected): (Int, Bool, List<Behavior>) = each(
+    (2, false, []),
+    (3, false, [:writes_survive_kill, :replace_works]),
+    (1, false, [:replace_works]),
+    (2, true, [:atomic_rename, :replace_works]),
+  )
+
+  with_storage([], storage => {
+    save_times(2, :replace, edit storage)
+    if is_removed { storage.remove(:main) }
+    recover(:replace, Progress { saved }, edit storage, edit finding)
+  })
+
+  expect blamed(finding) == expected
+}
+
+test "the first save after a kill has to read back" {
+  var finding = Finding { experiment: :journal_kill }
+  with_storage([:lost_append], storage => {
+    save_times(4, :journal, edit storage)
+    recover(:journal, Progress { saved: 4 }, edit storage, edit finding)
+  })
+
+  expect blamed(finding) == [Behavior.journal_works]
+}
+
+test "a lock that's still held 2 s after a kill counts against the lock and the strategy" {
+  var finding = Finding { experiment: :flock_update_kill }
+  with_storage([], storage => {
+    save_times(1, :flock_update, edit storage)
+    stuck = storage.open_lock(:flock)
+    expect storage.try_lock(stuck)
+    start = Clock.monotonic()
+    expect recover(:flock_update, Progress { saved: 1 }, edit storage, edit finding) fails
+    expect (Clock.monotonic() - start).seconds() == 2
+    storage.unlock(stuck)
+  })
+
+  expect blamed(finding) == [Behavior.flock_freed, :flock_update_works]
+}
