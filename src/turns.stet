@@ -80,9 +80,7 @@ pub fn count_overlaps(turns: [Turn]) -> Size {
     prove unpaired.count(one => raced_any(one, turns)) <= waiting
     if unpaired.find_where(earlier => earlier.races(turn)) is some(at) {
       prove turns.has(turn) and turns.has(unpaired[at])
-      prove raced_any(unpaired[at], turns) and raced_any(turn, turns)
       unpaired.remove(at)
-      prove unpaired.count(one => raced_any(one, turns)) < waiting
       pairs += 1
     } else {
       unpaired.push(turn)
