@@ -32,6 +32,7 @@
   and not to the visibility of writes.
 - A file name that's refused is reported, and isn't a collision.
 - No strategy relies on holes surviving a copy, so that result changes no verdict.
+- A race is inconclusive if the kernel doesn't count preemptions in /proc.
 - A worker that's silent for 60 s, or a wait of 30 s for a lock in a race, ends its experiment as
   inconclusive.
 - A race is crowded if preempted turns took a fifth of its racers' time. It then runs for at least a

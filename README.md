@@ -44,38 +44,66 @@ the strategies that they're built on. truncate-and-rewrite is a control that oug
 - **Inconclusive:** anything else. If a race had too few overlaps, try a higher `--effort`.
 
 Racing processes read one clock before and after each call, and an overlap is a pair of calls whose
-times intersect, at least one of which changes something. Faults change what the file operations
-really do, and the code that judges trials isn't told.
+times intersect, at least one of which changes something. It doesn't count if either process was
+preempted, since the calls may then never have met. Faults change what the file operations really
+do, and the code that judges trials isn't told.
 
 ## What it can't show
 
 - **Power loss.** A kill leaves the kernel's cache intact, and a sync may be acknowledged early.
 - **Several machines.** Every process runs on this one, so they share one NFS or SMB client.
-- **That a rare violation can't happen.** Calls also overlap when a process is merely paused in the
-  middle of one, so races are weaker on a busy machine or with one CPU.
+- **That a rare violation can't happen.** On a busy machine calls meet less often, so races run
+  longer and the report warns that they're weaker. With one CPU, most are inconclusive. A pause that
+  the kernel doesn't count, such as a hypervisor's, can still pass for an overlap.
 - **Other interfaces.** It doesn't try mmap or O_DIRECT, and its range locks are `F_OFD_SETLK` ones.
 
 ## What's proved, and what's tested
 
-Proved:
+Proved, with where each proof stops:
 - A strategy is refuted exactly when the findings hold a violation of a behavior that it relies on.
   More findings never undo that, and recording a violation never drops an earlier one.
 - A strategy is supported exactly when there's no such violation, and each of its experiments ended
-  without trouble and with enough overlaps or kills.
-- The count of overlaps is 0 unless two processes' recorded calls overlapped and one was a change.
-- The count that's loaded after a kill is accepted only if it has every finished save, and at most
-  the one that was under way besides.
-- In a scratch folder, a file is removed only under one of a fixed list of names, and only just after
-  it was seen to be a regular file with one link. `clean` takes a scratch folder apart only after its
-  check for a running survey has passed. Apart from `--save`, no other code removes or renames.
+  without trouble and with 20 overlaps, 5 kills mid-work or one completed probe.
+- What each strategy relies on agrees with a second table, of who is harmed when each behavior
+  breaks. Both tables are the authors' judgment.
+- An experiment that breaks off is recorded as such, along with any violation that stopped it.
+- When a round of a saving race is judged, one load that found no file or a torn value is recorded
+  as a violation. Stale reads, shared locks and flawed journals are only tested.
+- Each overlap that a race counts takes two turns of its own. Each of those overlapped another
+  process's turn, with one of the pair a change and neither marked as preempted. Timing the turns,
+  noticing preemptions and not counting too few are only tested.
+- A rehearsal's kill counts as mid-work exactly when the last that was noted of the writer is that
+  it began a save. The count that's loaded afterward is accepted only if it has every finished save,
+  and at most the one that was under way besides. Getting the writer's words noted is only tested.
+- Replacing by rename writes and syncs before it renames, and syncs the folder afterward. A
+  journal's save appends once and then syncs. Which file is synced, and the other recipes, are only
+  tested.
+- In a scratch folder, a file is removed only under one of a fixed list of names, and only just
+  after it was seen to be a regular file with one link. `clean` takes a scratch folder apart only
+  after its check for a running survey has passed. Apart from `--save`, no other code removes or
+  renames.
+- Experiments open and rename only those names there, and get a handle to write an existing file
+  only if it was seen to have one link. Apart from `--save`, no other code opens a file to change
+  it.
+
+Checked at run time:
+- A saved survey is refused if it has more telling trials than trials, or a violation counted 0
+  times.
+- The runtime denies any file that package.stet doesn't allow.
 
 Only tested:
-- The experiments themselves: noticing a violation, tracing its cause and getting it into a finding.
-  The judge of races is compared with a plain model, and every fault is run with real processes.
-- The table of what each strategy relies on, and the wording of reports. That includes that they
-  always call power loss untested, and announce any fault.
+- The rest of the experiments: noticing a violation, tracing its cause and getting it into a
+  finding. The judge of races is compared with a plain model, and every fault is run with real
+  processes. A disk that fills holes by itself masks filled-holes, so that one is also run on a fake
+  that doesn't.
+- The exact calls of each rehearsal's save and load, and which of them can count toward an overlap.
+- The wording of reports. That includes that they always call power loss untested, announce any
+  fault, and warn of a busy machine.
 - That links aren't followed, that a scratch folder and a running survey are recognized, and that
   other files are unchanged after concurrent surveys, signals, kills and planted links.
+
+Nothing checks the 30 s limit on a race's wait for a lock. test/experiments.sh needs two CPUs, and
+is skipped with one.
 
 It has been run on ext4 and tmpfs, and on no network file system. The scratch folder keeps other
 users out, but a process of yours that puts its own file under one of the surveyor's random names
