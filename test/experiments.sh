@@ -41,6 +41,13 @@ survey --only append-race --fault lost-append
 reports 'append-to-journal: refuted'
 reports 'replace-by-rename: inconclusive'
 
+# That still holds if the storage runs out of room in the same round.
+for race in append-race journal-race; do
+  (ulimit -f 2000 && survey --only "$race" --fault lost-append)
+  reports 'Broke atomic-append .*'
+  reports 'replace-by-rename: inconclusive'
+done
+
 survey --only create-race --only flock-race --only range-lock-race --fault racy-create --fault ignored-locks
 for behavior in exclusive-create flock-excludes range-lock-excludes; do
   reports "Broke $behavior .* First, two processes held the lock at once."
