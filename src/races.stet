@@ -84,6 +84,14 @@ fn run_round(
 
   var log = gather(race, edit workers, length, in_turn: storage.faults.has(:no_overlap))
   note_time(log.turns, edit finding)
+  conclude(race, edit log, edit storage, edit finding)
+  if log.troubles.first() is some(first) { fail Trouble { message: first.message } }
+}
+
+// Judges a round by its log, and by what it left in the file.
+fn conclude(race: Race, edit log: Log, edit storage: Storage, edit finding: Finding) {
+  claim log.troubles.size >= old log.troubles.size
+
   var flaws = List<records.Flaw>()
   if race is :saving(protocol) and log.troubles.is_empty() {
     flaws = inspect(protocol, edit storage, edit log.turns) catch trouble {
@@ -93,7 +101,6 @@ fn run_round(
   }
 
   judge(race, log, flaws, edit finding)
-  if log.troubles.first() is some(first) { fail Trouble { message: first.message } }
 }
 
 // A worker that's lost doesn't stop the others' turns from being collected.

@@ -2,6 +2,7 @@ import system { Disk, FakeDisk, Fs }
 import unix { FakeMachine, FakeProcess, FileControl, FileInfo, Machine, Process }
 import ./bench { with_storage }
 import ./catalog { Experiment }
+import ./records { Record }
 import ./turns { Outcome }
 
 with Fs, Disk, FileInfo, FileControl = FakeDisk.new(),
@@ -115,4 +116,46 @@ test "a last save that was lost is noticed, though no racer loaded after it" {
   })
 
   expect blamed(:replace_race, :replace, log) == [Behavior.writes_visible, :replace_works]
+}
+
+// One of a journal's two savers appends a record, which the storage may lose. A load follows.
+data Append { is_by_second: Bool, is_lost: Bool }
+
+// How the round ends for the second saver.
+type Ending = finishes | fails_to_append | fails_halfway | fails_to_sync | dies
+
+test "however a round ends, the journal is blamed just if it lost an append that was reported" (
+  appends: List<Append>,
+  ending: Ending,
+) {
+  var log = Log {}, finding = Finding { experiment: :journal_race }
+  var contents = List<u8>(), numbers = [0, 0], kept = 0, is_loss_known = false
+  for at, append in appends {
+    writer = if append.is_by_second { 1 } else { 0 }
+    numbers[writer] += 1
+    if not append.is_lost {
+      contents += Record { writer, number: numbers[writer] }.encode(64)
+      kept += 1
+    }
+
+    // A saver that dies takes its turns with it.
+    if not (append.is_by_second and ending is :dies) {
+      log.turns.push(turn(writer, :saved, 20 * at - 1_000_000))
+      if append.is_lost { is_loss_known = true }
+    }
+
+    log.turns.push(turn(2, :saw(kept), 20 * at - 999_990))
+  }
+
+  unreported = Record { writer: 1, number: numbers[1] + 1 }.encode(64)
+  if ending is :fails_halfway { contents.extend(unreported[..32]) }
+  if ending is :fails_to_sync { contents.extend(unreported) }
+  if ending is not :finishes { log.troubles.push(Trouble { message: ending.name }) }
+  with_storage([], storage => {
+    _ = storage.create(:main, contents)
+    conclude(:saving(:journal), edit log, edit storage, edit finding)
+  })
+
+  expect finding.violations.map(violation => violation.behavior)
+    == if is_loss_known { [Behavior.atomic_append, :journal_works] } else { [] }
 }
