@@ -93,8 +93,9 @@ fn conclude(race: Race, edit log: Log, edit storage: Storage, edit finding: Find
   claim log.troubles.size >= old log.troubles.size
 
   var flaws = List<records.Flaw>()
-  if race is :saving(protocol) and log.troubles.is_empty() {
-    flaws = inspect(protocol, edit storage, edit log.turns) catch trouble {
+  if race is :saving(protocol) {
+    is_finished = log.troubles.is_empty()
+    flaws = inspect(protocol, is_finished, edit storage, edit log.turns) catch trouble {
       log.troubles.push(trouble)
       []
     }
@@ -136,20 +137,22 @@ fn micros_taken(turns: [Turn]) -> Int {
   turns.sum(turn => turn.whole.end - turn.whole.start) / 1000
 }
 
-// Loads once more when everyone has stopped, and audits a journal record by record.
+// Audits a journal record by record. If every racer finished, it first loads once more. One that
+// broke off may have left a save half done, or still hold the lock.
 fn inspect(
   protocol: Protocol,
+  is_finished: Bool,
   edit storage: Storage,
   edit turns: List<Turn>,
 ) -> List<records.Flaw> {
-  turns.push(protocol.load(edit storage, racers))
+  if is_finished { turns.push(protocol.load(edit storage, racers)) }
   if not protocol.is_log { return [] }
   contents = storage.read_named(:main) else fail Trouble { message: "the journal disappeared" }
   appended = List.filled_by(protocol.savers, process => {
     Size(turns.count(turn => turn.process == process and turn.outcome is :saved))
   })
 
-  records.scan(contents).flaws(appended)
+  records.scan(contents).flaws(appended, has_every_append: is_finished)
 }
 
 fn judge(race: Race, log: Log, flaws: [records.Flaw], edit finding: Finding) {

@@ -112,7 +112,7 @@ test "a last save that was lost is noticed, though no racer loaded after it" {
   var log = Log { turns: [turn(0, :saved, -10)] }
   with_storage([], storage => {
     Protocol.replace.prepare(storage)
-    expect inspect(:replace, edit storage, edit log.turns) == []
+    expect inspect(:replace, true, edit storage, edit log.turns) == []
   })
 
   expect blamed(:replace_race, :replace, log) == [Behavior.writes_visible, :replace_works]

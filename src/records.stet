@@ -58,12 +58,16 @@ pub fn scan(bytes: [u8]) -> Journal {
 
 pub data Flaw { count: Size, description: Text }
 
-// Lists what's wrong with a journal to which each writer w added records 1 to `appended[w]`.
-pub fn Journal.flaws(self, appended: [Size]) -> List<Flaw> {
+// Lists what's wrong with a journal to which each writer w added records 1 to `appended[w]`. If a
+// writer broke off, pass false for `has_every_append`, since it may rightly have left more records,
+// or a part of one.
+pub fn Journal.flaws(self, appended: [Size], has_every_append: Bool) -> List<Flaw> {
   var seen = Set<(Int, Int)>(), latest = List.filled(appended.size, 0), extra = 0, late = 0
   for record in @records {
     was_appended = appended.get(record.writer) is some(count) and 1 <= record.number <= count
-    if not was_appended or not seen.add((record.writer, record.number)) {
+    if not was_appended {
+      if has_every_append { extra += 1 }
+    } else if not seen.add((record.writer, record.number)) {
       extra += 1
     } else if record.number < latest[record.writer] {
       late += 1
@@ -74,7 +78,7 @@ pub fn Journal.flaws(self, appended: [Size]) -> List<Flaw> {
 
   lost = appended.sum() - seen.size
   flaws = [
-    if @stray_bytes > 0 {
+    if has_every_append and @stray_bytes > 0 {
       Flaw { count: max(lost, 1), description: "appends were torn or interleaved" }
     } else {
       Flaw { count: lost, description: "an append reported success and wasn't in the file" }

@@ -2,7 +2,7 @@ fn encoded(writer: Int, number: Int) -> List<u8> { Record { writer, number }.enc
 
 fn flaws_of(pieces: [List<u8>], appended: [Size]) -> List<Text> {
   scan(pieces.flat_map(piece => piece))
-    .flaws(appended)
+    .flaws(appended, has_every_append: true)
     .map(flaw => "{flaw.count}: {flaw.description}")
 }
 
