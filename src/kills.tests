@@ -35,6 +35,16 @@ test "what a kill left counts against the strategy, and against the cause if tha
   expect blamed(finding) == expected
 }
 
+test "a save that was under way doesn't make up for a finished one that's gone" {
+  var finding = Finding { experiment: :journal_kill }
+  with_storage([:lost_append], storage => {
+    save_times(6, :journal, edit storage)  // The fifth is lost, and the kill falls in the sixth.
+    recover(:journal, Progress { saved: 5, is_mid_save: true }, edit storage, edit finding)
+  })
+
+  expect blamed(finding) == [Behavior.writes_survive_kill, :journal_works]
+}
+
 test "the first save after a kill has to read back" {
   var finding = Finding { experiment: :journal_kill }
   with_storage([:lost_append], storage => {
