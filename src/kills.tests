@@ -69,3 +69,32 @@ test "a lock that's still held 2 s after a kill counts against the lock and the 
 
   expect blamed(finding) == [Behavior.flock_freed, :flock_update_works]
 }
+
+// What the storage did with a finished save, and how much it has of the one that the kill fell in.
+type Fate = kept | lost | doubled
+type LastSave = not_begun | not_written | half_written | written
+
+test "a journal passes a kill just if it has each finished save once" (
+  fates: List<Fate>,
+  last: LastSave,
+) {
+  var contents = List<u8>(), finding = Finding { experiment: :journal_kill }
+  for at, fate in fates {
+    record = Record { writer: 0, number: at + 1 }.encode(64)
+    if fate is not :lost { contents.extend(record) }
+    if fate is :doubled { contents.extend(record) }
+  }
+
+  under_way = Record { writer: 0, number: fates.size + 1 }.encode(64)
+  if last is :half_written { contents.extend(under_way[..32]) }
+  if last is :written { contents.extend(under_way) }
+  with_storage([], storage => {
+    _ = storage.create(:main, contents)
+    progress = Progress { saved: fates.size, is_mid_save: last is not :not_begun }
+    recover(:journal, progress, edit storage, edit finding)
+  })
+
+  expect finding.saw_broken(:writes_survive_kill) == fates.has(:lost)
+  expect finding.violations.is_empty() == fates.all(fate => fate is :kept)
+  expect finding.saw_broken(:journal_works) == not finding.violations.is_empty()
+}
