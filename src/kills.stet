@@ -156,7 +156,8 @@ fn recover(protocol: Protocol, progress: Progress, edit storage: Storage, edit f
   }
 
   loaded = protocol.load(edit storage, 1).outcome
-  if harm(protocol, progress, loaded) is some((cause, description)) {
+  audited = if protocol.is_log { audit_journal(progress, edit storage) } else { none }
+  if (audited else harm(protocol, progress, loaded)) is some((cause, description)) {
     return finding.charge([protocol.rehearses, cause], description)
   }
 
@@ -167,16 +168,30 @@ fn recover(protocol: Protocol, progress: Progress, edit storage: Storage, edit f
   }
 }
 
-// What's wrong with the value that a kill left, and the behavior at fault if that can be told.
-fn harm(protocol: Protocol, progress: Progress, loaded: Outcome) -> (Behavior?, Str)? {
-  // Every finished save has to be there, and the one that was under way may be.
+// What's wrong with what a kill left, and the behavior at fault if that can be told.
+type Harm = (Behavior?, Str)
+
+const lost_save: Harm = (:writes_survive_kill, "a finished save was gone after a kill")
+
+// A journal's count doesn't say which records it has, so one could stand in for another.
+fn audit_journal(progress: Progress, edit storage: Storage) -> Harm? {
+  numbers = records.scan(try storage.read_named(:main)).records.map(record => record.number)
+  for number in 1..=progress.saved {
+    if not numbers.has(number) { return lost_save }
+  }
+
+  if numbers == List.filled_by(numbers.size, at => at + 1) { return none }
+  (:atomic_append, "a kill left records that were repeated or out of order")
+}
+
+fn harm(protocol: Protocol, progress: Progress, loaded: Outcome) -> Harm? {
+  // Every finished save has to be counted, and the one that was under way may be.
   claim (result is none)
     == (loaded is :saw(count)
       and (count == progress.saved or (progress.is_mid_save and count == progress.saved + 1)))
 
   match loaded {
-    :saw(count) if count < progress.saved =>
-      (:writes_survive_kill, "a finished save was gone after a kill")
+    :saw(count) if count < progress.saved => lost_save
     :saw(count) if count == progress.saved => none
     :saw(count) if progress.is_mid_save and count - 1 == progress.saved => none
     :saw(_) => (none, "a kill left a save that hadn't begun")
