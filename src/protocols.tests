@@ -2,6 +2,7 @@ import io
 import system { Disk, FakeDisk, Fs }
 import unix { FakeMachine, FakeProcess, FileControl, FileInfo, Machine }
 import ./bench { with_storage }
+import ./turns
 import ./workspace { Workspace }
 
 with Fs, Disk, FileInfo, FileControl = FakeDisk.new(),
@@ -163,6 +164,37 @@ test "a try for a lock is contested until the release, and held only once it's g
       expect (lost.outcome, calls_in(lost.contested), lost.held) == (:refused, "flock", none)
     })
   }
+}
+
+// A clock that ticks each time that it's read, so that no two times tie.
+shared type TickingClock { ticks: Int = 0 }
+
+TickingClock is Process {
+  fn read_clock(edit self, _which: unix.SystemClock) -> Int {
+    @ticks += 1
+    @ticks
+  }
+
+  forward pid, user, group, identity, groups, is_alive, resource_limit, priority, host_name
+  forward program_name, program_path, system, uname, cpu_count, cpus, resource_usage
+}
+
+// Two processes try to create the lock file, and the second begins `delay` after the first.
+fn compete_to_create(storage: Storage, delay: Duration) -> List<Turn> {
+  with Process = TickingClock {} {
+    tasks.map([0, 1], process => {
+      if process == 1 and delay > 0s { _ = tasks.sleep(delay) }
+      contend(storage, storage.open_lock(:lock_file), process)
+    })
+  }
+}
+
+test "finding a name that was created earlier isn't a race to create it" {
+  with_storage([], storage => {
+    tries = compete_to_create(storage, 0s)
+    expect tries.map(turn => turn.outcome) == [Outcome.locked, :refused]
+    expect turns.count_overlaps(tries) == 0
+  })
 }
 
 // No survey can tell whether a rehearsal syncs the right file, since a kill loses nothing that's
