@@ -2,6 +2,7 @@ import io
 import system { Disk, FakeDisk, Fs }
 import unix { FakeMachine, FakeProcess, FileControl, FileInfo, Machine }
 import ./bench { with_storage }
+import ./faults { Fault }
 import ./turns
 import ./workspace { Workspace }
 
@@ -194,6 +195,17 @@ test "finding a name that was created earlier isn't a race to create it" {
     tries = compete_to_create(storage, 0s)
     expect tries.map(turn => turn.outcome) == [Outcome.locked, :refused]
     expect turns.count_overlaps(tries) == 0
+  })
+}
+
+test "tries to create a name overlap just if both looked for it before either created it" {
+  faults: List<Fault> = each([], [:racy_create])
+  with_storage(faults, storage => {
+    start = Disk.open.calls.size
+    tries = compete_to_create(storage, each(0s, 1ms, 2ms, 3ms))
+    have_met = Disk.open.calls[start..start + 2].all(call => call.args.mode is :read)
+    expect turns.count_overlaps(tries) == if have_met { 1 } else { 0 }
+    if have_met { expect tries.all(turn => turn.outcome is :locked) }
   })
 }
 
