@@ -235,8 +235,9 @@ fn count_in(contents: [u8]) -> Outcome {
 // process gets to try.
 pub fn contend(storage: Storage, lock: Lock, process: Int) -> Turn {
   start = now()
-  if not storage.try_lock(lock) {
-    asking = Span { start, end: now() }
+  is_won = storage.try_lock(lock)
+  asking = Span { start, end: now() }
+  if not is_won {
     return Turn { process, outcome: :refused, whole: asking, contested: asking }
   }
 
@@ -246,7 +247,9 @@ pub fn contend(storage: Storage, lock: Lock, process: Int) -> Turn {
     process,
     outcome: :locked,
     whole: Span { start, end: now() },
-    contested: Span { start, end: held.end },
+
+    // Storage that looks for a name and then creates it shows only if two creations meet.
+    contested: if lock.kind is :lock_file { asking } else { Span { start, end: held.end } },
     held,
   }
 }

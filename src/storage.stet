@@ -26,7 +26,7 @@ pub table LockKind | excludes: Behavior   | freed_by_kill: Behavior? {
 
 pub type File { name: Name, handle: OpenFile }
 
-pub type Lock { kind: LockKind, file: File? }
+pub type Lock { pub readonly kind: LockKind, file: File? }
 
 pub type Storage {
   workspace: read Workspace,
