@@ -33,6 +33,18 @@ test "a name that's refused is reported, and is no collision" {
   expect (finding.trials, finding.telling, finding.violations.size) == (10, 9, 0)
 }
 
+test "a name that's refused with EILSEQ, as ZFS does, doesn't end the experiment" {
+  var finding = Finding { experiment: :names }
+  with_storage([], storage => {
+    Disk.open.answer_next(:failed(:other))
+    FileInfo.take_cause.answer_next(unix.SystemError { number: 84 })
+    names(edit storage, edit finding)
+  })
+
+  expect measured(finding, "refused").size == 1
+  expect (finding.trials, finding.telling, finding.violations.size) == (10, 9, 0)
+}
+
 test "an open file survives deletion, unless deleting empties it" {
   var healthy = Finding { experiment: :deletion }, faulty = Finding { experiment: :deletion }
   with_storage([], storage => deletion(edit storage, edit healthy))
