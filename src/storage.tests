@@ -53,6 +53,41 @@ test "a rename or an append that isn't offered is a violation, and so is a handl
   })
 }
 
+const eilseq = 84
+const enosys = 38
+
+test "of the errors that std has no case for, just those that mean no are refusals, in any call" {
+  number = each(1..=133)
+  is_refusal = number == eilseq or number == enosys
+  with_storage([], storage => {
+    file = storage.create(:lock)
+    for _ in 0..6 { FileInfo.take_cause.answer_next(unix.SystemError { number }) }
+    Fs.rename.answer_next(:failed(:other))
+    FileControl.open_append.answer_next(:failed(:other))
+    FileControl.append.answer_next(:failed(:other))
+    FileControl.flock.answer_next(:failed(:other))
+    lock = storage.open_lock(:flock)
+    for _ in 0..2 { Disk.open.answer_next(:failed(:other)) }
+
+    charged = [
+      violated_by(() => storage.rename(:main, :draft)),
+      violated_by(() => { _ = storage.open_to_append(:main) }),
+      violated_by(() => storage.append(file, "a")),
+      violated_by(() => { _ = storage.try_lock(lock) }),
+      violated_by(() => { _ = storage.try_lock(storage.open_lock(:lock_file)) }),
+    ]
+
+    expect charged.all(behavior => (behavior is not none) == is_refusal)
+    is_name_refused = (storage.try_create(:main) is :refused(_)) catch _ { false }
+    expect is_name_refused == is_refusal
+  })
+}
+
+fn violated_by(call: fn() fails Trouble) -> Behavior? {
+  call() catch trouble { return trouble.violates }
+  panic("the call was made to fail")
+}
+
 test "a sync that fails is a violation, unless the disk is full" {
   with_storage([], storage => {
     file = storage.create(:main)
