@@ -40,18 +40,34 @@ pub fn Storage.new(workspace: Workspace, faults: [Fault]) -> Storage {
   Storage { workspace, faults }
 }
 
-// Describes a call that has just failed, by the system's own error where there is one.
-fn trouble(call: Str, reason: FsError, violates: Behavior? = none) -> Trouble {
-  cause = FileInfo.take_cause(reason)?.name()
+// Why a call failed. `errno` is the name of the system's own error, where there is one.
+pub type Failure { reason: FsError, errno: Text? }
+
+// Call this just after the call that failed.
+fn Failure.new(reason: FsError) -> Failure {
+  Failure { reason, errno: FileInfo.take_cause(reason)?.name() }
+}
+
+// Whether the file system doesn't offer that call, or doesn't take that name. std gives two such
+// errors the same reason as a failing disk.
+fn Failure.is_refusal(self) -> Bool {
+  @reason is :unsupported | :invalid or @errno == "ENOSYS" or @errno == "EILSEQ"
+}
+
+fn Failure.trouble(self, call: Str, violates: Behavior? = none) -> Trouble {
   Trouble {
-    message: "{call} failed: {reason}" + (cause.map(name => " ({name})") else ""),
+    message: "{call} failed: {@reason}" + (@errno.map(name => " ({name})") else ""),
     violates,
   }
 }
 
 // A call that the file system doesn't offer counts against the behavior that needs it.
-fn trouble_or_refusal(call: Str, reason: FsError, needed_for: Behavior) -> Trouble {
-  trouble(call, reason, if reason is :unsupported | :invalid { needed_for } else { none })
+fn Failure.trouble_or_refusal(self, call: Str, needed_for: Behavior) -> Trouble {
+  @trouble(call, if @is_refusal() { needed_for } else { none })
+}
+
+fn trouble(call: Str, reason: FsError, violates: Behavior? = none) -> Trouble {
+  Failure(reason).trouble(call, violates)
 }
 
 fn Storage.spelled(self, name: Name) -> Name {
@@ -72,7 +88,7 @@ pub fn Storage.list(self) -> List<Text> {
   @workspace.list() catch reason { fail trouble("listing", reason) }
 }
 
-pub type Creation = created(File) | taken | refused(FsError)
+pub type Creation = created(File) | taken | refused(Failure)
 
 pub fn Storage.try_create(self, name: Name) -> Creation {
   var mode = system.OpenMode.create_new
@@ -83,8 +99,9 @@ pub fn Storage.try_create(self, name: Name) -> Creation {
 
   handle = @workspace.open(@spelled(name), mode) catch reason {
     if reason is :exists { return :taken }
-    if reason is :invalid | :unsupported | :missing | :denied { return :refused(reason) }
-    fail trouble("create", reason)
+    failure = Failure(reason)
+    if failure.is_refusal() or reason is :missing | :denied { return :refused(failure) }
+    fail failure.trouble("create")
   }
 
   :created(File { name, handle })
@@ -94,7 +111,7 @@ pub fn Storage.create(self, name: Name, contents: [u8] = []) -> File {
   file = match take @try_create(name) {
     :created(created) => created
     :taken => fail trouble("create", :exists)
-    :refused(reason) => fail trouble("create", reason)
+    :refused(failure) => fail failure.trouble("create")
   }
 
   if not contents.is_empty() { @write(file, 0, contents) }
@@ -117,7 +134,7 @@ pub fn Storage.open_to_write(self, name: Name) -> File {
 
 pub fn Storage.open_to_append(self, name: Name) -> File {
   handle = @workspace.open_to_append(name) catch reason {
-    fail trouble_or_refusal("open to append", reason, :atomic_append)
+    fail Failure(reason).trouble_or_refusal("open to append", :atomic_append)
   }
 
   File { name, handle }
@@ -153,9 +170,9 @@ pub fn File.metadata(self) -> unix.Metadata {
 
 // An open file that has become stale or missing didn't survive whatever happened to its name.
 fn handle_trouble(call: Str, reason: FsError) -> Trouble {
-  found = trouble(call, reason)
-  is_gone = reason is :missing or found.message.ends_with("(ESTALE)")
-  Trouble { ..found, violates: if is_gone { :open_file_survives } else { none } }
+  failure = Failure(reason)
+  is_gone = reason is :missing or failure.errno == "ESTALE"
+  failure.trouble(call, if is_gone { :open_file_survives } else { none })
 }
 
 fn Storage.in_pieces(self, data: [u8], put: fn(Int, [u8]) fails Trouble) {
@@ -177,7 +194,7 @@ pub fn Storage.append(edit self, file: File, data: [u8]) {
   if @faults.has(:lost_append) and @appends == 5 { return }
   @in_pieces(data, (_, piece) => {
     if FileControl.append(file.handle, piece) is :failed(reason) {
-      fail trouble_or_refusal("append", reason, :atomic_append)
+      fail Failure(reason).trouble_or_refusal("append", :atomic_append)
     }
   })
 }
@@ -193,7 +210,7 @@ pub fn Storage.rename(self, from: Name, to: Name) {
   }
 
   @workspace.rename(from, to) catch reason {
-    fail trouble_or_refusal("rename", reason, :atomic_rename)
+    fail Failure(reason).trouble_or_refusal("rename", :atomic_rename)
   }
 }
 
@@ -331,7 +348,7 @@ fn Storage.set_lock(self, lock: Lock, mode: system.Lock) -> Bool {
   }
 
   if reason is :busy { return false }
-  fail trouble_or_refusal("lock", reason, lock.kind.excludes)
+  fail Failure(reason).trouble_or_refusal("lock", lock.kind.excludes)
 }
 
 fn Storage.set_lock_file(self, mode: system.Lock) -> Bool {
@@ -343,6 +360,6 @@ fn Storage.set_lock_file(self, mode: system.Lock) -> Bool {
   match @try_create(:lock) {
     :created(_) => true
     :taken => false
-    :refused(reason) => fail trouble_or_refusal("create", reason, :exclusive_create)
+    :refused(failure) => fail failure.trouble_or_refusal("create", :exclusive_create)
   }
 }
