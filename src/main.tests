@@ -167,6 +167,23 @@ test "each signal ends a survey that still saves, reports and cleans up" with sc
   )
 }
 
+test "a demonstration that's interrupted says so" with scenarios {
+  scenarios.run(
+    main,
+    autostart: false,
+    files: [("db/main", "mine")],
+    other_programs: _ => broken_worker(true),
+    () => {
+      running = start_command("demo db")
+      expect running.wait_for_exit(1s) is none
+      running.signal(:int)
+      expect running.wait_for_exit(10s) == 130
+      expect running.stdout().contains("\nINTERRUPTED")
+      expect run_command("clean db").stdout == "Nothing to clean.\n"
+    },
+  )
+}
+
 // Says that it has done each order, and does none.
 fn idle_worker() -> u8 {
   io.each_stdin_line(_ => {
