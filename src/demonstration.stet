@@ -116,3 +116,14 @@ test "a fault is masked, and not exposed, if the storage fails without it" {
   expect text.ends_with("\n13 of 14 faults were exposed.\n1 was masked, and can't be shown here.\n")
   expect misses_no_fault(exhibits)
 }
+
+test "a fault that wasn't tried isn't counted as one that wasn't exposed" {
+  tried = each(0..=Fault.all.size)
+  text = render(Fault.all[..tried].map(fault => {
+    passed = Finding { experiment: fault.exposed_by, trials: 99, telling: 50 }
+    Exhibit { fault, healthy: passed, faulty: passed }
+  }))
+
+  expect text.contains("\n0 of {tried} faults were exposed.\n")
+  expect text.contains("\nINTERRUPTED") == (tried < 14)
+}
