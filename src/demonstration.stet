@@ -78,9 +78,13 @@ pub fn render(exhibits: [Exhibit]) -> Text {
   page.line()
   exposed = exhibits.count(exhibit => exhibit.showing() is :exposed)
   masked = exhibits.count(exhibit => exhibit.showing() is :masked)
-  page.line("{exposed} of {Fault.all.size} faults were exposed.")
+  page.line("{exposed} of {exhibits.size} faults were exposed.")
   if masked > 0 {
     page.line("{masked.with_noun("was", "were")} masked, and can't be shown here.")
+  }
+
+  if exhibits.size < Fault.all.size {
+    page.line("INTERRUPTED before all {Fault.all.size} faults were tried")
   }
 
   page.text
