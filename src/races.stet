@@ -170,6 +170,11 @@ fn judge(race: Race, log: Log, flaws: [records.Flaw], edit finding: Finding) {
       and if protocol.rehearses is some(whole) { finding.saw_broken(whole) }
   }
 
+  // If what stopped a racer was itself a violation, such as a refused lock, that's recorded.
+  claim every trouble in log.troubles {
+    if trouble.violates is some(behavior) { finding.saw_broken(behavior) }
+  }
+
   finding.add_trials(log.turns.size, turns.count_meetings(log.turns))
   found = turns.symptoms(log.turns, has_every_save: log.troubles.is_empty())
   rehearsed = if race is :saving(protocol) { protocol.rehearses } else { none }
