@@ -30,6 +30,15 @@ claim never uses Disk.open except [
   io.Folder.subfolder,
 ]
 
+// Nor is a file written by its path, with no open. All but the first of these need an open file.
+claim never uses Fs.write except [
+  io.save_new,
+  Disk.write_at,
+  Disk.copy_range,
+  FileControl.append,
+  FileControl.clone_file,
+]
+
 // How long a survey has to clean up and report after Ctrl-C.
 const grace = 30s
 
