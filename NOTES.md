@@ -1,13 +1,23 @@
 # Notes
 
 ## Open questions
-- **Is a lock or a sync that the file system refuses a violation?** It's taken to be one, since a
-  strategy that needs the call can't work there. Other errors, such as a full disk, only make the
-  experiment inconclusive.
+- **Is a call that the file system refuses a violation?** It's taken to be one if a lock, a rename,
+  an append, an exclusive creation or the kernel's copy isn't offered, or a sync fails for any
+  reason but a full disk. Other errors only make the experiment inconclusive, even if every rename
+  is denied or busy, as one over an open file may be on SMB.
 - **How much overlap is enough?** The spec only rules out none. A race needs 20 overlaps and a kill
   experiment needs 5 kills that landed mid-work, so that one lucky trial supports nothing.
 - **Does an overlap count if a process was preempted?** It's taken not to, since the calls may never
   have met. A violation in it still counts. So with one CPU, most races are inconclusive.
+- **Must two requests for a lock meet?** A request while another process holds the lock is taken to
+  be enough. So lock races pass on one CPU, where they could miss a lock that looks first and grants
+  afterward. Asking for more, as create-race does, would leave every strategy unsupported there.
+- **Should racers report a violation at once?** They report when their round ends. So if one dies or
+  hangs, or at Ctrl-C, what it saw in that round is lost, and the race may be just inconclusive.
+- **Is a save that's missing after a kill always the kill's fault?** It's taken to be, which refutes
+  every strategy. So dropped appends, as with `--fault lost-append`, can refute them all.
+- **Should surveys from older builds be flagged?** A saved survey doesn't say which build made it,
+  and its overlaps are trusted, though older builds counted preempted turns and unraced creations.
 
 ## Rules that must always hold
 1. One violation refutes every strategy that relies on that behavior, whichever experiment saw it
@@ -30,6 +40,8 @@
 - The folder that's named on the command line may be a link. No link inside it is followed.
 - A stale read in a round where a lock was shared, or the journal was flawed, is put down to that
   and not to the visibility of writes.
+- A journal is audited even if its round broke off. Only the appends that were reported as finished
+  are then held against it.
 - A file name that's refused is reported, and isn't a collision.
 - No strategy relies on holes surviving a copy, so that result changes no verdict.
 - A race is inconclusive if the kernel doesn't count preemptions in /proc.
@@ -39,4 +51,5 @@
   second per unit of effort, unless it sees its violation, and the report warns at its top.
 - `demo` calls a fault masked, and not exposed, if the run without it went wrong in the same way, as
   filled-holes is on ext4. A masked fault isn't a missed one, so the exit code is still 0.
+- An interrupted `demo` says so, and counts only the faults that it tried.
 - `compare` ignores counts of trials, and never pools the two surveys' evidence.

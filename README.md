@@ -28,7 +28,8 @@ these, then traces each to its experiments, and gives the command that reruns ea
     truncate-and-rewrite     refuted          not tested
 
 The exit code is 2 for an error. It's 1 if `compare` finds a difference, `demo` misses a fault or
-`clean` keeps something. A survey that finishes exits with 0, whatever its verdicts.
+`clean` keeps something. A survey that finishes exits with 0, whatever its verdicts. If standard
+output can't be written, the code is 101.
 
 ## How it reasons
 
@@ -44,9 +45,10 @@ the strategies that they're built on. truncate-and-rewrite is a control that oug
 - **Inconclusive:** anything else. If a race had too few overlaps, try a higher `--effort`.
 
 Racing processes read one clock before and after each call, and an overlap is a pair of calls whose
-times intersect, at least one of which changes something. It doesn't count if either process was
-preempted, since the calls may then never have met. Faults change what the file operations really
-do, and the code that judges trials isn't told.
+times intersect, at least one of which changes something. Asking for an flock or a range lock while
+another process holds it is an overlap too. None counts if either process was preempted, since the
+calls may then never have met. Faults change what the file operations really do, and the code that
+judges trials isn't told.
 
 ## What it can't show
 
@@ -67,14 +69,16 @@ Proved, with where each proof stops:
 - What each strategy relies on agrees with a second table, of who is harmed when each behavior
   breaks. Both tables are the authors' judgment.
 - An experiment that breaks off is recorded as such, along with any violation that stopped it.
+  Telling which errors are violations, and getting a worker's error to the survey, are only tested.
 - When a round of a saving race is judged, one load that found no file or a torn value is recorded
   as a violation. Stale reads, shared locks and flawed journals are only tested.
 - Each overlap that a race counts takes two turns of its own. Each of those overlapped another
   process's turn, with one of the pair a change and neither marked as preempted. Timing the turns,
   noticing preemptions and not counting too few are only tested.
 - A rehearsal's kill counts as mid-work exactly when the last that was noted of the writer is that
-  it began a save. The count that's loaded afterward is accepted only if it has every finished save,
-  and at most the one that was under way besides. Getting the writer's words noted is only tested.
+  it began a save. The count that's loaded afterward is accepted only if it's the number of finished
+  saves, or one more if a save was under way. Getting the writer's words noted, and checking that a
+  journal has the right records, are only tested.
 - Replacing by rename writes and syncs before it renames, and syncs the folder afterward. A
   journal's save appends once and then syncs. Which file is synced, and the other recipes, are only
   tested.
@@ -84,7 +88,7 @@ Proved, with where each proof stops:
   renames.
 - Experiments open and rename only those names there, and get a handle to write an existing file
   only if it was seen to have one link. Apart from `--save`, no other code opens a file to change
-  it.
+  it, or writes one by its path.
 
 Checked at run time:
 - A saved survey is refused if it has more telling trials than trials, or a violation counted 0
