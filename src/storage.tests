@@ -53,8 +53,22 @@ test "a rename or an append that isn't offered is a violation, and so is a handl
   })
 }
 
-const eilseq = 84
+const eperm = 1
+const eacces = 13
+const ebusy = 16
+const exdev = 18
 const enosys = 38
+const eilseq = 84
+
+test "a rename that's denied, busy or across devices is a violation" {
+  (reason, number): (FsError, Int) =
+    each((:denied, eacces), (:denied, eperm), (:busy, ebusy), (:cross_device, exdev))
+  with_storage([], storage => {
+    Fs.rename.answer_next(:failed(reason))
+    FileInfo.take_cause.answer_next(unix.SystemError { number })
+    expect storage.rename(:draft, :main) fails Trouble { violates: some(:atomic_rename), .. }
+  })
+}
 
 test "of the errors that std has no case for, just those that mean no are refusals, in any call" {
   number = each(1..=133)
