@@ -70,13 +70,23 @@ test "a rename that's denied, busy or across devices is a violation" {
   })
 }
 
-test "of the errors that std has no case for, just those that mean no are refusals, in any call" {
+test "a rename is refused by just the errors that mean no, whichever case std gives them" {
+  (reason, number) = (each(FsError.denied, :busy, :cross_device, :other), each(1..=133))
+  is_refusal = [eperm, eacces, ebusy, exdev, enosys, eilseq].has(number)
+  with_storage([], storage => {
+    Fs.rename.answer_next(:failed(reason))
+    FileInfo.take_cause.answer_next(unix.SystemError { number })
+    expect violated_by(() => storage.rename(:draft, :main))
+      == if is_refusal { some(Behavior.atomic_rename) } else { none }
+  })
+}
+
+test "of the errors that std has no case for, just those that mean no refuse any other call" {
   number = each(1..=133)
   is_refusal = number == eilseq or number == enosys
   with_storage([], storage => {
     file = storage.create(:lock)
-    for _ in 0..6 { FileInfo.take_cause.answer_next(unix.SystemError { number }) }
-    Fs.rename.answer_next(:failed(:other))
+    for _ in 0..5 { FileInfo.take_cause.answer_next(unix.SystemError { number }) }
     FileControl.open_append.answer_next(:failed(:other))
     FileControl.append.answer_next(:failed(:other))
     FileControl.flock.answer_next(:failed(:other))
@@ -84,7 +94,6 @@ test "of the errors that std has no case for, just those that mean no are refusa
     for _ in 0..2 { Disk.open.answer_next(:failed(:other)) }
 
     charged = [
-      violated_by(() => storage.rename(:main, :draft)),
       violated_by(() => { _ = storage.open_to_append(:main) }),
       violated_by(() => storage.append(file, "a")),
       violated_by(() => { _ = storage.try_lock(lock) }),
