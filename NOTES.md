@@ -1,10 +1,6 @@
 # Notes
 
 ## Open questions
-- **Is a call that the file system refuses a violation?** It's taken to be one if a lock, a rename,
-  an append, an exclusive creation or the kernel's copy isn't offered, or a sync fails for any
-  reason but a full disk. Other errors only make the experiment inconclusive, even if every rename
-  is denied or busy, as one over an open file may be on SMB.
 - **How much overlap is enough?** The spec only rules out none. A race needs 20 overlaps and a kill
   experiment needs 5 kills that landed mid-work, so that one lucky trial supports nothing.
 - **Does an overlap count if a process was preempted?** It's taken not to, since the calls may never
@@ -42,6 +38,10 @@
   and not to the visibility of writes.
 - A journal is audited even if its round broke off. Only the appends that were reported as finished
   are then held against it.
+- A call that the file system refuses is a violation, whichever experiment meets it: a lock, a
+  rename, an append, an exclusive creation or the kernel's copy that isn't offered, a rename that
+  fails even once with EACCES, EPERM, EBUSY or EXDEV, or a sync that fails for any reason but a full
+  disk. Other errors only make the experiment inconclusive.
 - A file name that's refused is reported, and isn't a collision.
 - No strategy relies on holes surviving a copy, so that result changes no verdict.
 - A race is inconclusive if the kernel doesn't count preemptions in /proc.

@@ -54,6 +54,12 @@ fn Failure.is_refusal(self) -> Bool {
   @reason is :unsupported | :invalid or @errno == "ENOSYS" or @errno == "EILSEQ"
 }
 
+// The surveyor only renames its own files, within one private folder. So storage that won't allow
+// that has refused, as SMB may while the old file is open.
+fn Failure.refuses_rename(self) -> Bool {
+  @is_refusal() or @errno is some("EACCES" | "EPERM" | "EBUSY" | "EXDEV")
+}
+
 fn Failure.trouble(self, call: Str, violates: Behavior? = none) -> Trouble {
   Trouble {
     message: "{call} failed: {@reason}" + (@errno.map(name => " ({name})") else ""),
@@ -210,7 +216,8 @@ pub fn Storage.rename(self, from: Name, to: Name) {
   }
 
   @workspace.rename(from, to) catch reason {
-    fail Failure(reason).trouble_or_refusal("rename", :atomic_rename)
+    failure = Failure(reason)
+    fail failure.trouble("rename", if failure.refuses_rename() { :atomic_rename } else { none })
   }
 }
 
