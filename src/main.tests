@@ -3,6 +3,7 @@
 import tasks
 import unix
 import server/scenarios { CommandResult, read_file, run_command, start_command }
+import ./turns { Outcome, Span, Turn }
 
 test "clean says what it kept, and why" with scenarios {
   files: [(Str, [u8])] = [("tidy/notes", "mine"), ("odd/.surveyor-0123456789abcdef/notes", "mine")]
@@ -206,6 +207,55 @@ test "a write that never shows is noticed by the old handle and by the new, ever
     () => {
       expect run_command("survey db --only visibility").stdout
         .contains("Broke writes-visible 200 times.")
+    },
+  )
+}
+
+fn say(reply: worker.Reply) {
+  Console.print(json.encode(reply))
+  _ = system.Stdout.flush()
+}
+
+// A worker that takes its briefing, and then leaves each order to `obey`, until that returns false.
+fn staged_worker(obey: fn(worker.Order) -> Bool) -> u8 {
+  var input = io.stdin()
+  {
+    _ = input.read_line()
+    say(:done)
+    while input.read_line() is some(line) and obey(json.decode<worker.Order>(line)) {}
+  } catch _ {}
+
+  1
+}
+
+fn turn_of(process: Int, outcome: Outcome) -> Turn {
+  span = Span { start: 0, end: 1 }
+  Turn { process, outcome, whole: span, contested: span }
+}
+
+// Each round takes it a second, in which it finds no file.
+fn slow_racer() -> u8 {
+  staged_worker(order => {
+    :race(_, process, _) = order else return false
+    _ = tasks.sleep(1s)
+    say(:raced(worker.Log { turns: [turn_of(process, :missing)] }))
+    true
+  })
+}
+
+test "the round that Ctrl-C falls in is still judged" with scenarios {
+  scenarios.run(
+    main,
+    autostart: false,
+    files: [("db/main", "mine")],
+    other_programs: _ => slow_racer(),
+    () => {
+      running = start_command("survey db --only rename-race")
+      expect running.wait_for_exit(500ms) is none
+      running.signal(:int)
+      expect running.wait_for_exit(1s) == 130
+      expect running.stdout().contains("\nreplace-by-rename: refuted\n")
+      expect running.stdout().contains("Broke off: the survey was interrupted.")
     },
   )
 }

@@ -32,6 +32,27 @@ reports 'Broke atomic-rename .* First, a reader found no file.'
 reports 'replace-by-rename: refuted'
 reports 'file-per-key: refuted'
 
+# Sends $1 to both readers about 15 ms into the first round, and then any $2 to the survey. Fails if
+# that came too late, which the overlaps of a finished round show, or before any load.
+lose_readers() {
+  "$PROGRAM" survey db --only rename-race --fault rename-gap --effort 100 > report &
+  until [ -e db/.surveyor-*/*-main ]; do kill -0 $! || exit 1; done
+  read -r _ readers < "/proc/$!/task/$!/children" || true
+  sleep 0.015
+  kill "-$1" $readers
+  if [ $# = 2 ]; then kill "-$2" $!; fi
+  wait $! 2> /dev/null || true
+  grep -q 'overlaps: 0$' report
+}
+
+# What readers saw counts, though they die or hang before their first round is over.
+for signals in KILL 'KILL TERM' 'STOP TERM'; do
+  for _ in $(seq 10); do lose_readers $signals && break; done
+  reports 'replace-by-rename: refuted'
+  reports 'Trials: .*, overlaps: 0'
+  reports 'Broke off: .*'
+done
+
 survey --only overwrite-race --only append-race --fault split-writes
 reports 'Broke atomic-overwrite .*'
 reports 'Broke atomic-append .* First, appends were torn or interleaved.'
