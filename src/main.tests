@@ -1,7 +1,8 @@
 // These tests run the real main on a simulated machine, and its workers too. Races need a clock
 // that moves while processes compute, so the scripts in test/ run those.
+import sim
 import tasks
-import unix
+import unix { Process }
 import server/scenarios { CommandResult, read_file, run_command, start_command }
 import ./turns { Outcome, Span, Turn }
 
@@ -229,7 +230,7 @@ fn staged_worker(obey: fn(worker.Order) -> Bool) -> u8 {
 }
 
 fn turn_of(process: Int, outcome: Outcome) -> Turn {
-  span = Span { start: 0, end: 1 }
+  span = Span { start: 10 * process, end: 10 * process + 5 }
   Turn { process, outcome, whole: span, contested: span }
 }
 
@@ -256,6 +257,108 @@ test "the round that Ctrl-C falls in is still judged" with scenarios {
       expect running.wait_for_exit(1s) == 130
       expect running.stdout().contains("\nreplace-by-rename: refuted\n")
       expect running.stdout().contains("Broke off: the survey was interrupted.")
+    },
+  )
+}
+
+// Racer 0 takes a second to save, and racer 2 to miss that save. Those in `silent` never answer.
+fn stale_racer(silent: [Int]) -> u8 {
+  staged_worker(order => {
+    :race(_, process, _) = order else return false
+    _ = tasks.sleep(if silent.has(process) { forever } else { 1s })
+    outcomes: [Outcome; 3] = [:saved, :saw(1), :saw(0)]
+    say(:raced(worker.Log { turns: [turn_of(process, outcomes[process])] }))
+    true
+  })
+}
+
+test "an interrupted round is judged from every racer that still answers" with scenarios {
+  silent = [0, 1, 2].filter(_ => each(false, true))
+  scenarios.run(
+    main,
+    autostart: false,
+    files: [("db/main", "mine")],
+    other_programs: _ => stale_racer(silent),
+    () => {
+      running = start_command("survey db --only rename-race --save a.json")
+      expect running.wait_for_exit(500ms) is none
+      running.signal(:int)
+      expect running.wait_for_exit(10s) == 130
+      report = running.stdout()
+      expect report.contains("Broke off: the survey was interrupted.")
+      expect report.contains("VIOLATION") == not (silent.has(0) or silent.has(2))
+      expect run_command("show a.json").stdout == report
+      expect run_command("clean db").stdout == "Nothing to clean.\n"
+    },
+  )
+}
+
+// By this clock every round is over, so a real racer takes just one turn.
+data LateClock {}
+
+LateClock is Process {
+  fn read_clock(self, _which: unix.SystemClock) -> Int { 1 << 50 }
+  forward pid, user, group, identity, groups, is_alive, resource_limit, priority, host_name
+  forward program_name, program_path, system, uname, cpu_count, cpus, resource_usage
+}
+
+// How a racer's round ends. If the survey is interrupted, the racer hangs too.
+type Ending = dies | hangs | is_interrupted
+
+// Loses a racer just before it would bring back its turns.
+data LostOutput { ending: Ending }
+
+LostOutput is Console {
+  fn print(self, line: Str) {
+    if json.try_decode<worker.Reply>(line) is not some(:raced(_)) { return Console.print(line) }
+    if @ending is :dies { tasks.quit(1) }
+  }
+
+  forward line
+}
+
+fn lost_racer(ending: Ending) -> u8 {
+  with Process = LateClock {}, Console = LostOutput { ending } { main() }
+}
+
+test "however its racers are lost, a round has a violation just if one found no whole value"
+    with scenarios {
+  (race, fault, found) = each(
+    ("rename-race", "rename-gap", "no file"),
+    ("replace-race", "rename-gap", "no file"),
+    ("overwrite-race", "split-writes", "a torn or empty value"),
+  )
+
+  (is_faulty, ending) = (each(false, true), each(Ending.all))
+  files: [(Str, [u8])] = [
+    ("db/main", "mine"),
+    ("/proc/thread-self/status", "\nnonvoluntary_ctxt_switches: 0\n"),
+  ]
+
+  // The loads then fall in the pause that the fault makes.
+  sim.set_max_delay(0ms)
+  scenarios.run(
+    main,
+    autostart: false,
+    files: files,
+    other_programs: _ => lost_racer(ending),
+    () => {
+      command = "survey db --only {race} --save a.json"
+      running = start_command(if is_faulty { "{command} --fault {fault}" } else { command })
+      if ending is :is_interrupted {
+        expect running.wait_for_exit(1s) is none
+        running.signal(:int)
+        expect running.wait_for_exit(10s) == 130
+      } else {
+        expect running.wait_for_exit(200s) == 0
+      }
+
+      report = running.stdout()
+      expect report.contains("Broke off: ")
+      expect report.contains("VIOLATION") == is_faulty
+      expect report.contains(" 2 times. First, a reader found {found}.") == is_faulty
+      expect run_command("show a.json").stdout == report
+      expect run_command("clean db").stdout == "Nothing to clean.\n"
     },
   )
 }
