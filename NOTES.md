@@ -27,7 +27,8 @@
 
 ## Other rules
 - Ctrl-C, SIGTERM or SIGHUP ends a survey early. It still cleans up, saves and reports what it saw,
-  marked as interrupted, and then ends by that signal.
+  marked as interrupted, and then ends by that signal. It first waits up to 3 s for each reply
+  that a worker owes, and judges the round under way from the racers that answer.
 - `--save` never replaces a file or a link. If the save fails, the report is still printed.
 - A saved survey holds observations and no verdicts, which are worked out again when it's read.
 - A survey never cleans up after another. `clean` keeps a scratch folder, and says why, if it has no

@@ -11,6 +11,9 @@ import ./worker { Briefing, Order, Reply }
 // Storage that takes longer than this over one order has hung.
 const reply_limit = 60s
 
+// How long an interrupted survey still waits for a reply. A round of a race takes up to a second.
+const parting_limit = 3s
+
 pub data Launcher { folder: Path, briefing: Briefing }
 
 pub type Worker {
@@ -65,12 +68,17 @@ fn Worker.tell(self, line: Str) {
 
 pub fn Worker.send(self, order: Order) { @tell(json.encode(order)) }
 
+// A reply may hold a violation, so an interruption only shortens the wait for it.
+fn Worker.next_line(edit self) -> Bool {
+  tasks.limit_waits(reply_limit, () => @output.next_line(edit @lines)) catch e {
+    if not tasks.is_canceled() { fail e }
+    tasks.uncanceled(parting_limit, () => @output.next_line(edit @lines))
+  }
+}
+
 // Returns the next reply, or none once the worker has ended.
 fn Worker.next_reply(edit self) -> Reply? {
-  has_line = tasks.limit_waits(reply_limit, () => @output.next_line(edit @lines)) catch e {
-    fail Trouble { message: "a worker didn't answer: {e}" }
-  }
-
+  has_line = @next_line() catch e { fail Trouble { message: "a worker didn't answer: {e}" } }
   if not has_line { return none }
   reply = json.decode<Reply>(@lines.line()) catch e { panic("a worker's reply is unreadable: {e}") }
   if reply is :trouble(trouble) { fail trouble }

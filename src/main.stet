@@ -6,6 +6,7 @@ import json
 import printf
 import sockets { Signals }
 import system { Disk, Fs }
+import tasks
 import ./catalog { Experiment }
 import ./comparison
 import ./demonstration
@@ -94,7 +95,10 @@ fn run_survey(folder: Path, options: SurveyOptions) -> u8 {
 }
 
 fn save(survey: Survey, path: Path) -> Bool {
-  as_cleanup(() => io.save_new(path, json.pretty(json.encode(survey)) + "\n")) catch e {
+  text = json.pretty(json.encode(survey)) + "\n"
+
+  // Waiting for hung workers may have used up the 5 s that `as_cleanup` has after Ctrl-C.
+  tasks.uncanceled(grace, () => io.save_new(path, text)) catch e {
     io.print_error("surveyor: the survey wasn't saved: {e}")
     return false
   }

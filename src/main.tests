@@ -1,7 +1,6 @@
 // These tests run the real main on a simulated machine, and its workers too. Races need a clock
 // that moves while processes compute, so the scripts in test/ run those.
 import sim
-import tasks
 import unix { Process }
 import server/scenarios { CommandResult, read_file, run_command, start_command }
 import ./turns { Outcome, Span, Turn }

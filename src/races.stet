@@ -1,5 +1,6 @@
 // The experiments in which three processes run at once. Each round gives them a shared start and
 // end, and is judged from the turns that they bring back.
+import tasks
 import ./catalog { Behavior }
 import ./crew { Launcher, Worker }
 import ./evidence { Finding }
@@ -86,6 +87,7 @@ fn run_round(
   note_time(log.turns, edit finding)
   conclude(race, edit log, edit storage, edit finding)
   if log.troubles.first() is some(first) { fail Trouble { message: first.message } }
+  if tasks.is_canceled() { fail Trouble { message: "it was canceled" } }
 }
 
 // Judges a round by its log, and by what it left in the file.
@@ -111,14 +113,18 @@ fn gather(race: Race, edit workers: [Worker], length: Duration, in_turn: Bool) -
   for first in 0..racers by batch {
     start = protocols.now() + head_start.micros() * 1000
     span = Span { start, end: start + length.micros() * 1000 }
+    var racing = List<Int>()
     for process in first..first + batch {
       workers[process].send(:race(race.role(process), process, span)) catch trouble {
         all.troubles.push(trouble)
+        continue
       }
+
+      racing.push(process)
     }
 
-    for edit worker in workers[first..first + batch] {
-      reply = worker.receive() catch trouble { :raced(Log { troubles: [trouble] }) }
+    for process in racing {
+      reply = workers[process].receive() catch trouble { :raced(Log { troubles: [trouble] }) }
       :raced(log) = reply else panic("a race is answered with a log")
       all.turns.extend(log.turns)
       all.troubles.extend(log.troubles)

@@ -220,7 +220,7 @@ pub fn Workspace.sweep(self) {
 fn Workspace.list_when_settled(self) -> List<Text> {
   for _ in 0..settle_tries {
     if @list().is_empty() { return [] }
-    _ = as_cleanup(() => tasks.sleep(settle_pause))
+    _ = tasks.uncanceled(forever, () => tasks.sleep(settle_pause))
   }
 
   @list()
