@@ -8,8 +8,6 @@
 - **Must two requests for a lock meet?** A request while another process holds the lock is taken to
   be enough. So lock races pass on one CPU, where they could miss a lock that looks first and grants
   afterward. Asking for more, as create-race does, would leave every strategy unsupported there.
-- **Should racers report a violation at once?** They report when their round ends. So if one dies or
-  hangs, or at Ctrl-C, what it saw in that round is lost, and the race may be just inconclusive.
 - **Is a save that's missing after a kill always the kill's fault?** It's taken to be, which refutes
   every strategy. So dropped appends, as with `--fault lost-append`, can refute them all.
 - **Should surveys from older builds be flagged?** A saved survey doesn't say which build made it,
@@ -24,6 +22,8 @@
 4. My files stay untouched: the surveyor changes and removes only what it made, and follows no link
    inside the folder, even when it cleans up after an interrupted survey.
 5. A survey with an injected fault can't be mistaken for a survey of my storage.
+6. A missing or torn value that a racer saw counts, however its round ends.
+7. Interrupting a survey, or losing a racer, never invents a violation.
 
 ## Other rules
 - Ctrl-C, SIGTERM or SIGHUP ends a survey early. It still cleans up, saves and reports what it saw,
@@ -37,6 +37,7 @@
 - The folder that's named on the command line may be a link. No link inside it is followed.
 - A stale read in a round where a lock was shared, or the journal was flawed, is put down to that
   and not to the visibility of writes.
+- A racer that's lost adds just the first missing or torn value of that round to a violation's count.
 - A journal is audited even if its round broke off. Only the appends that were reported as finished
   are then held against it.
 - A call that the file system refuses is a violation, whichever experiment meets it: a lock, a

@@ -57,6 +57,10 @@ judges trials isn't told.
 - **That a rare violation can't happen.** On a busy machine calls meet less often, so races run
   longer and the report warns that they're weaker. With one CPU, most are inconclusive. A pause that
   the kernel doesn't count, such as a hypervisor's, can still pass for an overlap.
+- **All that a lost racer saw.** A racer reports a missing or torn value at once, so that counts even
+  if it then dies or hangs, or the survey is interrupted. Its timings come at the end of its round.
+  So a violation that shows only in a lost racer's timings, such as a stale read or a shared lock,
+  may go unnoticed. Being cut short is never itself a violation.
 - **Other interfaces.** It doesn't try mmap or O_DIRECT, and its range locks are `F_OFD_SETLK` ones.
 
 ## What's proved, and what's tested

@@ -301,6 +301,19 @@ LateClock is Process {
   forward program_name, program_path, system, uname, cpu_count, cpus, resource_usage
 }
 
+// Lets the saver run before each reader, so that a load falls in the pause that a fault makes.
+data SaverFirst {}
+
+SaverFirst is system.Stdin {
+  fn read_into(self, edit into: [u8]) -> system.Stdin.read_into {
+    outcome = system.Stdin.read_into(edit into)
+    if outcome is :ok(size) and into[..size].contains("load") { _ = tasks.sleep(0s) }
+    outcome
+  }
+
+  forward read, open_file, stat_file
+}
+
 // How a racer's round ends. If the survey is interrupted, the racer hangs too.
 type Ending = dies | hangs | is_interrupted
 
@@ -317,7 +330,9 @@ LostOutput is Console {
 }
 
 fn lost_racer(ending: Ending) -> u8 {
-  with Process = LateClock {}, Console = LostOutput { ending } { main() }
+  with Process = LateClock {}, system.Stdin = SaverFirst {}, Console = LostOutput { ending } {
+    main()
+  }
 }
 
 test "however its racers are lost, a round has a violation just if one found no whole value"
@@ -334,7 +349,6 @@ test "however its racers are lost, a round has a violation just if one found no 
     ("/proc/thread-self/status", "\nnonvoluntary_ctxt_switches: 0\n"),
   ]
 
-  // The loads then fall in the pause that the fault makes.
   sim.set_max_delay(0ms)
   scenarios.run(
     main,

@@ -40,6 +40,9 @@ fn timed<E>(work: fn() fails E) -> Span {
   Span { start, end: now() }
 }
 
+// The witness for a caller that just wants the turn.
+pub fn nobody(_outcome: Outcome) {}
+
 // Makes the files for a count of 0.
 pub fn Protocol.prepare(self, storage: Storage) {
   _ = storage.create(
@@ -53,8 +56,15 @@ pub fn Protocol.prepare(self, storage: Storage) {
 }
 
 // Adds 1 to the count. `record` has the process, and which of its saves this is, from 1. A strategy
-// calls `between` at each point where its work is partly done, so that it can be killed there.
-pub fn Protocol.save(self, edit storage: Storage, record: Record, between: fn()) -> Turn {
+// calls `between` at each point where its work is partly done, so that it can be killed there. An
+// update has to load the count first, so it tells `witness` its outcome as a load does.
+pub fn Protocol.save(
+  self,
+  edit storage: Storage,
+  record: Record,
+  between: fn(),
+  witness: fn(Outcome) = nobody,
+) -> Turn {
   start = now()
   contested = match self {
     :bare_rename => {
@@ -78,6 +88,7 @@ pub fn Protocol.save(self, edit storage: Storage, record: Record, between: fn())
         edit storage,
         kind,
         record.writer,
+        witness,
         locked => update(edit locked, record.writer, between),
       )
     }
@@ -178,6 +189,7 @@ fn under_lock(
   edit storage: Storage,
   kind: LockKind,
   process: Int,
+  witness: fn(Outcome),
   work: fn(edit Storage) -> Outcome fails Trouble,
 ) -> Turn {
   lock = storage.open_lock(kind)
@@ -189,6 +201,7 @@ fn under_lock(
   granted = now()
   outcome = work(edit storage)
   held = Span { start: granted, end: now() }
+  witness(outcome)
   storage.unlock(lock)
   Turn {
     process,
@@ -203,9 +216,15 @@ fn entry(record: Record) -> List<u8> {
   record.encode(append_sizes[(record.number + record.writer) % append_sizes.size])
 }
 
-pub fn Protocol.load(self, edit storage: Storage, process: Int) -> Turn {
+// Tells `witness` the outcome as soon as it's known, since releasing a lock may still fail or hang.
+pub fn Protocol.load(
+  self,
+  edit storage: Storage,
+  process: Int,
+  witness: fn(Outcome) = nobody,
+) -> Turn {
   if @lock is some(kind) {
-    return under_lock(edit storage, kind, process, locked => {
+    return under_lock(edit storage, kind, process, witness, locked => {
       main = read_count(edit locked, :main)
       or_undo_copy(edit locked, main)
     })
@@ -214,12 +233,23 @@ pub fn Protocol.load(self, edit storage: Storage, process: Int) -> Turn {
   start = now()
   opened = storage.open(:main)
   opening = Span { start, end: now() }
-  file = opened else return Turn { process, outcome: :missing, whole: opening, contested: opening }
+  file = opened else {
+    witness(:missing)
+    return Turn { process, outcome: :missing, whole: opening, contested: opening }
+  }
+
   contents = storage.read(file)
   reading = Span { start: opening.end, end: now() }
+  outcome: Outcome = if @is_log {
+    :saw(records.scan(contents).records.size)
+  } else {
+    count_in(contents)
+  }
+
+  witness(outcome)
   Turn {
     process,
-    outcome: if @is_log { :saw(records.scan(contents).records.size) } else { count_in(contents) },
+    outcome,
     whole: Span { start, end: reading.end },
 
     // A rename can only catch a reader out while it's looking up the name.

@@ -29,6 +29,37 @@ test "a load tells a missing file from a damaged one" {
   })
 }
 
+test "every load tells its witness what it found" {
+  protocol = each(Protocol.all)
+  with_storage([], storage => {
+    protocol.prepare(storage)
+    if each(false, true) { storage.write(storage.open_to_write(:main), 0, "torn") }
+    if each(false, true) { storage.remove(:main) }
+    var told = List<Outcome>()
+    turn = protocol.load(edit storage, 1, outcome => told.push(outcome))
+    expect told == [turn.outcome]
+  })
+}
+
+test "a torn value is witnessed even if the lock then can't be released" {
+  with_storage([], storage => {
+    protocol = Protocol.flock_update
+    protocol.prepare(storage)
+    storage.write(storage.open_to_write(:main), 0, "torn")
+    FileControl.flock.answer_next(:done)
+    FileControl.flock.answer_next(:failed(:other))
+    var told = List<Outcome>()
+    if each(false, true) {
+      expect protocol.load(edit storage, 1, outcome => told.push(outcome)) fails
+    } else {
+      record = Record { writer: 0, number: 1 }
+      expect protocol.save(edit storage, record, () => {}, outcome => told.push(outcome)) fails
+    }
+
+    expect told == [Outcome.damaged]
+  })
+}
+
 test "an update recovers from a torn file, and keeps its undo copy until it has" {
   with_storage([], storage => {
     protocol = Protocol.flock_update

@@ -124,14 +124,28 @@ fn gather(race: Race, edit workers: [Worker], length: Duration, in_turn: Bool) -
     }
 
     for process in racing {
-      reply = workers[process].receive() catch trouble { :raced(Log { troubles: [trouble] }) }
-      :raced(log) = reply else panic("a race is answered with a log")
+      log = await_log(edit workers[process], process)
       all.turns.extend(log.turns)
       all.troubles.extend(log.troubles)
     }
   }
 
   all
+}
+
+// If the racer is lost, its log is just what it had witnessed, as a turn that takes no time.
+fn await_log(edit worker: Worker, process: Int) -> Log {
+  untimed = Span { start: 0, end: 0 }
+  var witnessed = List<Turn>()
+  loop {
+    reply = worker.receive() catch trouble { return Log { turns: witnessed, troubles: [trouble] } }
+    match take reply {
+      :witnessed(outcome) =>
+        witnessed.push(Turn { process, outcome, whole: untimed, contested: untimed })
+      :raced(log) => return log
+      else => panic("a race is answered with a log")
+    }
+  }
 }
 
 fn note_time(turns: [Turn], edit finding: Finding) {

@@ -10,7 +10,7 @@ import ./preemption { Diary }
 import ./protocols { Protocol }
 import ./records { Record }
 import ./storage { File, Lock, LockKind, Storage, Trouble }
-import ./turns { Span, Turn }
+import ./turns { Outcome, Span, Turn }
 import ./workspace { Token, Workspace }
 
 // These bound a round's memory, and the size of a journal.
@@ -34,6 +34,7 @@ pub type Role = save(Protocol) | load(Protocol) | contend(LockKind)
 pub type Reply =
   | done
   | refused
+  | witnessed(Outcome)  // a racer has found no whole value, for the first time in this round
   | raced(Log)
   | began   // a save has begun
   | saved   // a save has finished
@@ -131,13 +132,15 @@ fn end_step(edit steps: Int, pause_at: Int?) {
 }
 
 fn race(role: Role, process: Int, span: Span, edit storage: Storage, edit diary: Diary) {
+  var has_told = false
   match role {
     :save(protocol) => repeat(span, max_saves(protocol), number => {
-      diary.add(protocol.save(edit storage, Record { writer: process, number }, () => {}))
+      record = Record { writer: process, number }
+      diary.add(protocol.save(edit storage, record, () => {}, seen => witness(seen, edit has_told)))
       give_way(protocol)
     })
     :load(protocol) => repeat(span, max_turns, number => {
-      diary.add(protocol.load(edit storage, process))
+      diary.add(protocol.load(edit storage, process, seen => witness(seen, edit has_told)))
       give_way(protocol)
 
       // Cached loads can be so quick that they'd all be over before one slow save is.
@@ -150,6 +153,15 @@ fn race(role: Role, process: Int, span: Span, edit storage: Storage, edit diary:
         _ = tasks.sleep(10us)
       })
     }
+  }
+}
+
+// Reports a missing or torn value at once, in case this process never finishes its round. One is
+// enough for a verdict, and more could fill the pipe and stall the race.
+fn witness(outcome: Outcome, edit has_told: Bool) {
+  if not has_told and outcome is :missing | :damaged {
+    send(:witnessed(outcome))
+    has_told = true
   }
 }
 
