@@ -375,3 +375,19 @@ test "however its racers are lost, a round has a violation just if one found no 
     },
   )
 }
+
+test "a kill is blamed for emptying a journal, and not for an append that was dropped"
+    with scenarios {
+  (fault, refuted) = each(("lost-append", 1), ("kill-loses-writes", 7))
+  scenarios.run(
+    main,
+    autostart: false,
+    files: [("db/main", "mine")],
+    other_programs: _ => main(),
+    () => {
+      report = run_command("survey db --only journal-kill --fault {fault}").stdout
+      expect report.count(": refuted\n") == refuted
+      expect report.contains("\nappend-to-journal: refuted\n")
+    },
+  )
+}

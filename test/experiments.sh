@@ -135,6 +135,12 @@ reports 'rewrite-kill: VIOLATION'
 masked=
 grep -q '^holes: VIOLATION' report && masked=filled-holes
 grep -q '^timestamps: VIOLATION' report && masked="$masked coarse-times"
+
+# Dropped appends change no verdict but the journal's.
+grep 'not tested$' report | sed '/^append-to-journal/s/supported/refuted  /' > expected
+survey --fault lost-append
+grep 'not tested$' report | diff expected -
+
 "$PROGRAM" demo db > report || { cat report; exit 1; }
 for fault in $masked; do reports "$fault: masked, .*"; done
 reports "$((14 - $(echo $masked | wc -w))) of 14 faults were exposed."
