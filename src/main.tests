@@ -391,3 +391,36 @@ test "a kill is blamed for emptying a journal, and not for an append that was dr
     },
   )
 }
+
+// Makes a writer report two saves for each that it makes, as if the storage dropped one.
+data BoastfulOutput {}
+
+BoastfulOutput is Console {
+  fn print(self, line: Str) {
+    if json.try_decode<worker.Reply>(line) is some(:saved) { Console.print(line) }
+    Console.print(line)
+  }
+
+  forward line
+}
+
+fn boastful_writer() -> u8 {
+  with Console = BoastfulOutput {} { main() }
+}
+
+test "in any rehearsal, a save that was never there counts against that rehearsal alone"
+    with scenarios {
+  rehearsal = each("replace", "journal", "flock-update", "range-update", "rewrite")
+  scenarios.run(
+    main,
+    autostart: false,
+    files: [("db/main", "mine")],
+    other_programs: _ => boastful_writer(),
+    () => {
+      // The fault makes simulated saves take time, so that random kills fall inside them.
+      report = run_command("survey db --only {rehearsal}-kill --fault split-writes").stdout
+      broken = report.lines().filter_map(line => line.strip_prefix("  Broke ")?.words().first())
+      expect broken.join(" ") == "{rehearsal}-works"
+    },
+  )
+}
