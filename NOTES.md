@@ -8,8 +8,6 @@
 - **Must two requests for a lock meet?** A request while another process holds the lock is taken to
   be enough. So lock races pass on one CPU, where they could miss a lock that looks first and grants
   afterward. Asking for more, as create-race does, would leave every strategy unsupported there.
-- **Is a save that's missing after a kill always the kill's fault?** It's taken to be, which refutes
-  every strategy. So dropped appends, as with `--fault lost-append`, can refute them all.
 - **Should surveys from older builds be flagged?** A saved survey doesn't say which build made it,
   and its overlaps are trusted, though older builds counted preempted turns and unraced creations.
 
@@ -40,6 +38,10 @@
 - A racer that's lost adds just the first missing or torn value of that round to a violation's count.
 - A journal is audited even if its round broke off. Only the appends that were reported as finished
   are then held against it.
+- A rehearsal looks at its files just before each kill. A finished save that was seen then, and is
+  gone afterward, breaks writes-survive-kill. Any other that's missing, before or after, counts
+  against just that rehearsal. If the writer is still running, a journal's records count as seen only
+  up to its first gap.
 - A call that the file system refuses is a violation, whichever experiment meets it: a lock, a
   rename, an append, an exclusive creation or the kernel's copy that isn't offered, a rename that
   fails even once with EACCES, EPERM, EBUSY or EXDEV, or a sync that fails for any reason but a full

@@ -4,7 +4,7 @@ import tasks
 import ./catalog { Behavior }
 import ./crew { Launcher, Worker }
 import ./evidence { Finding }
-import ./protocols { Protocol }
+import ./protocols { Protocol, saves_up_to }
 import ./records { Record }
 import ./storage { LockKind, Storage, Trouble }
 import ./turns { Outcome }
@@ -76,6 +76,25 @@ fn Progress.note(edit self, reply: Reply) {
   if reply is :began | :saved { @is_mid_save = reply is :began }
 }
 
+// The finished saves that aren't among those that were `found`.
+fn Progress.missing_from(self, found: [Int]) -> List<Int> {
+  Set.of(saves_up_to(@saved)).difference(Set.of(found)).keys()
+}
+
+// What the files held just before a kill. The kill answers only for these saves.
+data Look { saves: List<Int> = [], lacked_finished_save: Bool = false }
+
+fn Look.new(take saves: List<Int>, progress: Progress, is_paused: Bool) -> Look {
+  lacked_finished_save = not progress.missing_from(saves).is_empty()
+  if is_paused { return Look { saves, lacked_finished_save } }
+
+  // A running writer may append again before the kill lands. Where each append overwrites the last,
+  // that loses a record that was just seen, so none is relied on past a gap.
+  var intact = 0
+  while saves.get(intact) == intact + 1 { intact += 1 }
+  Look { saves: saves[..intact], lacked_finished_save }
+}
+
 // Kills a writer at each step of its first two saves, and then at random moments, which can also
 // fall inside a call.
 pub fn rehearse(
@@ -109,7 +128,7 @@ fn kill_and_recover(
 
   storage.reset()
   protocol.prepare(storage)
-  var progress = Progress {}
+  var progress = Progress {}, before = Look {}
   launcher.with_workers(1, workers => {
     workers[0].send(:save_until_killed(protocol, at_step))
     if at_step is none {
@@ -118,12 +137,16 @@ fn kill_and_recover(
       await_reply(:paused, edit workers[0], edit progress)
     }
 
+    if protocol.find_saves(edit storage) is some(saves) {
+      before = Look(saves, progress, is_paused: at_step is not none)
+    }
+
     for reply in workers[0].kill() { progress.note(reply) }
   })
 
   storage.after_kill()
   finding.add_trials(1, if progress.is_mid_save { 1 } else { 0 })
-  recover(protocol, progress, edit storage, edit finding)
+  recover(protocol, progress, before, edit storage, edit finding)
   progress
 }
 
@@ -143,7 +166,13 @@ fn await_random_moment(edit worker: Worker, edit progress: Progress) {
 }
 
 // Does what a restarted program would: loads, saves, and loads again.
-fn recover(protocol: Protocol, progress: Progress, edit storage: Storage, edit finding: Finding) {
+fn recover(
+  protocol: Protocol,
+  progress: Progress,
+  before: Look,
+  edit storage: Storage,
+  edit finding: Finding,
+) {
   if protocol.lock is some(kind) {
     lock = storage.open_lock(kind)
     if not storage.wait_for_lock(lock, release_limit) {
@@ -156,9 +185,13 @@ fn recover(protocol: Protocol, progress: Progress, edit storage: Storage, edit f
   }
 
   loaded = protocol.load(edit storage, 1).outcome
-  audited = if protocol.is_log { audit_journal(progress, edit storage) } else { none }
-  if (audited else harm(protocol, progress, loaded)) is some((cause, description)) {
+  audited = if protocol.is_log { audit_journal(progress, before, edit storage) } else { none }
+  if (audited else harm(protocol, progress, before, loaded)) is some((cause, description)) {
     return finding.charge([protocol.rehearses, cause], description)
+  }
+
+  if before.lacked_finished_save {
+    finding.charge([protocol.rehearses], "a finished save was missing until its writer was killed")
   }
 
   :saw(count) = loaded else panic("any other outcome is harm")
@@ -171,27 +204,32 @@ fn recover(protocol: Protocol, progress: Progress, edit storage: Storage, edit f
 // What's wrong with what a kill left, and the behavior at fault if that can be told.
 type Harm = (Behavior?, Str)
 
-const lost_save: Harm = (:writes_survive_kill, "a finished save was gone after a kill")
+fn blame_for(missing: [Int], before: Look) -> Harm {
+  if Set.of(missing).has_any(Set.of(before.saves)) {
+    (:writes_survive_kill, "a finished save was gone after a kill")
+  } else {
+    (none, "a finished save was missing, and hadn't been seen before the kill")
+  }
+}
 
 // A journal's count doesn't say which records it has, so one could stand in for another.
-fn audit_journal(progress: Progress, edit storage: Storage) -> Harm? {
-  numbers = records.scan(try storage.read_named(:main)).records.map(record => record.number)
-  for number in 1..=progress.saved {
-    if not numbers.has(number) { return lost_save }
-  }
-
-  if numbers == List.filled_by(numbers.size, at => at + 1) { return none }
+fn audit_journal(progress: Progress, before: Look, edit storage: Storage) -> Harm? {
+  numbers = try Protocol.journal.find_saves(edit storage)
+  missing = progress.missing_from(numbers)
+  if not missing.is_empty() { return blame_for(missing, before) }
+  if numbers == saves_up_to(numbers.size) { return none }
   (:atomic_append, "a kill left records that were repeated or out of order")
 }
 
-fn harm(protocol: Protocol, progress: Progress, loaded: Outcome) -> Harm? {
+fn harm(protocol: Protocol, progress: Progress, before: Look, loaded: Outcome) -> Harm? {
   // Every finished save has to be counted, and the one that was under way may be.
   claim (result is none)
     == (loaded is :saw(count)
       and (count == progress.saved or (progress.is_mid_save and count == progress.saved + 1)))
 
   match loaded {
-    :saw(count) if count < progress.saved => lost_save
+    :saw(count) if count < progress.saved =>
+      blame_for(progress.missing_from(saves_up_to(count)), before)
     :saw(count) if count == progress.saved => none
     :saw(count) if progress.is_mid_save and count - 1 == progress.saved => none
     :saw(_) => (none, "a kill left a save that hadn't begun")

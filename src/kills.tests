@@ -17,6 +17,8 @@ fn save_times(count: Int, protocol: Protocol, edit storage: Storage) {
   }
 }
 
+fn saw(count: Int) -> Look { Look { saves: saves_up_to(count) } }
+
 test "what a kill left counts against the strategy, and against the cause if that's known" {
   var finding = Finding { experiment: :replace_kill }
   (saved, is_removed, expected): (Int, Bool, List<Behavior>) = each(
@@ -29,7 +31,7 @@ test "what a kill left counts against the strategy, and against the cause if tha
   with_storage([], storage => {
     save_times(2, :replace, edit storage)
     if is_removed { storage.remove(:main) }
-    recover(:replace, Progress { saved }, edit storage, edit finding)
+    recover(:replace, Progress { saved }, saw(saved), edit storage, edit finding)
   })
 
   expect blamed(finding) == expected
@@ -38,8 +40,8 @@ test "what a kill left counts against the strategy, and against the cause if tha
 test "a save that was under way doesn't make up for a finished one that's gone" {
   var finding = Finding { experiment: :journal_kill }
   with_storage([:lost_append], storage => {
-    save_times(6, :journal, edit storage)  // The fifth is lost, and the kill falls in the sixth.
-    recover(:journal, Progress { saved: 5, is_mid_save: true }, edit storage, edit finding)
+    save_times(6, :journal, edit storage)  // The kill falls in the sixth, and loses the fifth.
+    recover(:journal, Progress { saved: 5, is_mid_save: true }, saw(5), edit storage, edit finding)
   })
 
   expect blamed(finding) == [Behavior.writes_survive_kill, :journal_works]
@@ -49,7 +51,7 @@ test "the first save after a kill has to read back" {
   var finding = Finding { experiment: :journal_kill }
   with_storage([:lost_append], storage => {
     save_times(4, :journal, edit storage)
-    recover(:journal, Progress { saved: 4 }, edit storage, edit finding)
+    recover(:journal, Progress { saved: 4 }, saw(4), edit storage, edit finding)
   })
 
   expect blamed(finding) == [Behavior.journal_works]
@@ -62,7 +64,7 @@ test "a lock that's still held 2 s after a kill counts against the lock and the 
     stuck = storage.open_lock(:flock)
     expect storage.try_lock(stuck)
     start = Clock.monotonic()
-    expect recover(:flock_update, Progress { saved: 1 }, edit storage, edit finding) fails
+    expect recover(:flock_update, Progress { saved: 1 }, saw(1), edit storage, edit finding) fails
     expect (Clock.monotonic() - start).seconds() == 2
     storage.unlock(stuck)
   })
@@ -71,17 +73,18 @@ test "a lock that's still held 2 s after a kill counts against the lock and the 
 }
 
 // What the storage did with a finished save, and how much it has of the one that the kill fell in.
-type Fate = kept | lost | doubled
+type Fate = kept | doubled | lost_by_kill | never_there | shown_by_kill
 type LastSave = not_begun | not_written | half_written | written
 
-test "a journal passes a kill just if it has each finished save once" (
+test "a journal passes a kill just if it has each finished save once, before and after" (
   fates: List<Fate>,
   last: LastSave,
 ) {
-  var contents = List<u8>(), finding = Finding { experiment: :journal_kill }
+  var seen = List<Int>(), contents = List<u8>(), finding = Finding { experiment: :journal_kill }
   for at, fate in fates {
     record = Record { writer: 0, number: at + 1 }.encode(64)
-    if fate is not :lost { contents.extend(record) }
+    if fate is :kept | :doubled | :lost_by_kill { seen.push(at + 1) }
+    if fate is :kept | :doubled | :shown_by_kill { contents.extend(record) }
     if fate is :doubled { contents.extend(record) }
   }
 
@@ -91,10 +94,47 @@ test "a journal passes a kill just if it has each finished save once" (
   with_storage([], storage => {
     _ = storage.create(:main, contents)
     progress = Progress { saved: fates.size, is_mid_save: last is not :not_begun }
-    recover(:journal, progress, edit storage, edit finding)
+    recover(:journal, progress, Look(seen, progress, is_paused: true), edit storage, edit finding)
   })
 
-  expect finding.saw_broken(:writes_survive_kill) == fates.has(:lost)
+  expect finding.saw_broken(:writes_survive_kill) == fates.has(:lost_by_kill)
   expect finding.violations.is_empty() == fates.all(fate => fate is :kept)
   expect finding.saw_broken(:journal_works) == not finding.violations.is_empty()
+}
+
+test "in any rehearsal, a kill is blamed just if it left fewer saves than were there" {
+  protocol = each(Protocol.all.filter(one => one.rehearses is not none))
+  there = each(0..=3)
+  left = each(0..=there)
+  var finding = Finding { experiment: :replace_kill }
+  with_storage([], storage => {
+    progress = Progress { saved: 3 }
+    save_times(there, protocol, edit storage)
+    saves = protocol.find_saves(edit storage) else panic("the value is whole")
+    before = Look(saves, progress, is_paused: each(false, true))
+    storage.reset()
+    save_times(left, protocol, edit storage)
+    recover(protocol, progress, before, edit storage, edit finding)
+  })
+
+  causes: List<Behavior?> = if left < there {
+    [:writes_survive_kill, protocol.rehearses]
+  } else if left < 3 {
+    [protocol.rehearses]
+  } else {
+    []
+  }
+
+  expect blamed(finding).map(behavior => some(behavior)) == causes
+}
+
+test "a record that the next append overwrote, after the look, wasn't lost by the kill" {
+  var finding = Finding { experiment: :journal_kill }
+  with_storage([], storage => {
+    before = Look([2], Progress { saved: 1 }, is_paused: false)
+    _ = storage.create(:main, Record { writer: 0, number: 3 }.encode(64))
+    recover(:journal, Progress { saved: 3 }, before, edit storage, edit finding)
+  })
+
+  expect blamed(finding) == [Behavior.journal_works]
 }

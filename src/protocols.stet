@@ -185,6 +185,25 @@ fn or_undo_copy(edit storage: Storage, main: Outcome) -> Outcome {
   if main is :damaged { read_count(edit storage, :undo) } else { main }
 }
 
+// Reads any file but a journal, without taking its lock.
+fn Protocol.read_counter(self, edit storage: Storage) -> Outcome {
+  main = read_count(edit storage, :main)
+  if @lock is none { main } else { or_undo_copy(edit storage, main) }
+}
+
+// The numbers of a lone writer's saves that the files hold, or none if they hold no whole value. It
+// takes no lock, since that writer may have it.
+pub fn Protocol.find_saves(self, edit storage: Storage) -> List<Int>? {
+  if @is_log {
+    return records.scan(try storage.read_named(:main)).records.map(record => record.number)
+  }
+
+  :saw(count) = @read_counter(edit storage) else return none
+  saves_up_to(count)
+}
+
+pub fn saves_up_to(count: Int) -> List<Int> { List.filled_by(count, at => at + 1) }
+
 fn under_lock(
   edit storage: Storage,
   kind: LockKind,
@@ -224,10 +243,7 @@ pub fn Protocol.load(
   witness: fn(Outcome) = nobody,
 ) -> Turn {
   if @lock is some(kind) {
-    return under_lock(edit storage, kind, process, witness, locked => {
-      main = read_count(edit locked, :main)
-      or_undo_copy(edit locked, main)
-    })
+    return under_lock(edit storage, kind, process, witness, locked => @read_counter(edit locked))
   }
 
   start = now()
