@@ -86,6 +86,8 @@ Proved, with where each proof stops:
 - Replacing by rename writes and syncs before it renames, and syncs the folder afterward. A
   journal's save appends once and then syncs. Which file is synced, and the other recipes, are only
   tested.
+- A save or a load under a lock finishes only if its wait for the lock succeeded. That it gives up
+  after 30 s, with the files untouched and no violation, is only tested, on a simulated clock.
 - In a scratch folder, a file is removed only under one of a fixed list of names, and only just
   after it was seen to be a regular file with one link. `clean` takes a scratch folder apart only
   after its check for a running survey has passed. Apart from `--save`, no other code removes or
@@ -110,8 +112,7 @@ Only tested:
 - That links aren't followed, that a scratch folder and a running survey are recognized, and that
   other files are unchanged after concurrent surveys, signals, kills and planted links.
 
-Nothing checks the 30 s limit on a race's wait for a lock. test/experiments.sh needs two CPUs, and
-is skipped with one.
+test/experiments.sh needs two CPUs, and is skipped with one.
 
 It has been run on ext4 and tmpfs, and on no network file system. The scratch folder keeps other
 users out, but a process of yours that puts its own file under one of the surveyor's random names

@@ -211,6 +211,9 @@ fn under_lock(
   witness: fn(Outcome),
   work: fn(edit Storage) -> Outcome fails Trouble,
 ) -> Turn {
+  // A wait that ran out never passes for a turn that held the lock.
+  claim if succeeds { Storage.wait_for_lock returned true }
+
   lock = storage.open_lock(kind)
   start = now()
   if not storage.wait_for_lock(lock, lock_patience) {

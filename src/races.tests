@@ -159,3 +159,31 @@ test "however a round ends, the journal is blamed just if it lost an append that
   expect finding.violations.map(violation => violation.behavior)
     == if is_loss_known { [Behavior.atomic_append, :journal_works] } else { [] }
 }
+
+test "a lock that an outsider keeps ends a race after 30 s, with no violation" {
+  (protocol, kind): (Protocol, LockKind) = each((:flock_update, :flock), (:range_update, :range))
+  is_saver = each(false, true)
+  var log = Log {}
+  with_storage([], storage => {
+    protocol.prepare(storage)
+    outsider = storage.open_lock(kind)
+    expect storage.try_lock(outsider)
+    (start, writes) = (Clock.monotonic(), Disk.write_at.calls.size)
+    log.turns.push(
+      if is_saver {
+        protocol.save(edit storage, Record { writer: 0, number: 1 }, () => {})
+      } else {
+        protocol.load(edit storage, 2)
+      }
+    ) catch trouble {
+      log.troubles.push(trouble)
+    }
+
+    expect (Clock.monotonic() - start).seconds() == 30  // The clock is simulated.
+    expect Disk.read_at.calls.is_empty() and Disk.write_at.calls.size == writes
+    storage.unlock(outsider)
+  })
+
+  expect log == Log { troubles: [Trouble { message: "a lock wasn't granted in 30s" }] }
+  expect blamed(:flock_update_race, protocol, log) == []
+}
