@@ -1,15 +1,13 @@
 # Notes
 
 ## Open questions
-- **How much overlap is enough?** The spec only rules out none. A race needs 20 overlaps and a kill
-  experiment needs 5 kills that landed mid-work, so that one lucky trial supports nothing.
-- **Does an overlap count if a process was preempted?** It's taken not to, since the calls may never
-  have met. A violation in it still counts. So with one CPU, most races are inconclusive.
-- **Must two requests for a lock meet?** A request while another process holds the lock is taken to
-  be enough. So lock races pass on one CPU, where they could miss a lock that looks first and grants
-  afterward. Asking for more, as create-race does, would leave every strategy unsupported there.
-- **Should surveys from older builds be flagged?** A saved survey doesn't say which build made it,
-  and its overlaps are trusted, though older builds counted preempted turns and unraced creations.
+- **Should a kill that leaves no whole value break writes-survive-kill?** It's taken not to, since
+  the control does that on healthy storage, and would refute every strategy. It counts against the
+  rehearsal. So `--only replace-kill --fault kill-loses-writes` refutes just the two that rename.
+- **Should write-kill look before it kills?** It isn't a rehearsal, so it doesn't, and blames the kill
+  for a write that was never there. That would break writes-visible, which refutes the same seven.
+- **Does a torn value count if a racer's death tore it?** Rules 6 and 7 meet there, and it's taken to
+  count, since a reader saw it. That can only happen to what the control relies on.
 
 ## Rules that must always hold
 1. One violation refutes every strategy that relies on that behavior, whichever experiment saw it
@@ -22,6 +20,7 @@
 5. A survey with an injected fault can't be mistaken for a survey of my storage.
 6. A missing or torn value that a racer saw counts, however its round ends.
 7. Interrupting a survey, or losing a racer, never invents a violation.
+8. No race supports a strategy on under 200 overlaps without my being told.
 
 ## Other rules
 - Ctrl-C, SIGTERM or SIGHUP ends a survey early. It still cleans up, saves and reports what it saw,
@@ -29,6 +28,11 @@
   that a worker owes, and judges the round under way from the racers that answer.
 - `--save` never replaces a file or a link. If the save fails, the report is still printed.
 - A saved survey holds observations and no verdicts, which are worked out again when it's read.
+- A survey that an older build saved isn't flagged. Its overlaps are trusted, though that build may
+  have counted preempted turns and unraced creations.
+- A violation counts even in a turn that was preempted, though the overlap doesn't.
+- The line about thin races is never wrapped, and names them in the order of the Experiments section.
+  It follows any warning about CPUs or preemption, and precedes INTERRUPTED and DEMONSTRATION.
 - A survey never cleans up after another. `clean` keeps a scratch folder, and says why, if it has no
   valid marker, was made under another host name or may be in use. If it holds a stranger's files,
   only the surveyor's own are removed.

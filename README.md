@@ -55,8 +55,12 @@ judges trials isn't told.
 - **Power loss.** A kill leaves the kernel's cache intact, and a sync may be acknowledged early.
 - **Several machines.** Every process runs on this one, so they share one NFS or SMB client.
 - **That a rare violation can't happen.** On a busy machine calls meet less often, so races run
-  longer and the report warns that they're weaker. With one CPU, most are inconclusive. A pause that
-  the kernel doesn't count, such as a hypervisor's, can still pass for an overlap.
+  longer and the report warns that they're weaker. With one CPU, some are inconclusive: about 4 of
+  the 11, depending on the storage. A pause that the kernel doesn't count, such as a hypervisor's,
+  can still pass for an overlap.
+- **On one CPU, that two requests for a lock can't both win.** A request for a held lock is an
+  overlap, so the lock races pass there though no two requests may have met. They could miss a lock
+  that looks first and grants afterward.
 - **All that a lost racer saw.** A racer reports a missing or torn value at once, so that counts even
   if it then dies or hangs, or the survey is interrupted. Its timings come at the end of its round.
   So a violation that shows only in a lost racer's timings, such as a stale read or a shared lock,
