@@ -44,6 +44,10 @@ the strategies that they're built on. truncate-and-rewrite is a control that oug
   20 overlaps in a race, or 5 kills that landed mid-work.
 - **Inconclusive:** anything else. If a race had too few overlaps, try a higher `--effort`.
 
+A race that finds no violation in 20 to 199 overlaps is thin, and could well have missed a rare one.
+`survey`, `show` and each side of `compare` name the thin races at the top. That changes no verdict
+or exit code.
+
 Racing processes read one clock before and after each call, and an overlap is a pair of calls whose
 times intersect, at least one of which changes something. Asking for an flock or a range lock while
 another process holds it is an overlap too. None counts if either process was preempted, since the
@@ -74,6 +78,8 @@ Proved, with where each proof stops:
   More findings never undo that, and recording a violation never drops an earlier one.
 - A strategy is supported exactly when there's no such violation, and each of its experiments ended
   without trouble and with 20 overlaps, 5 kills mid-work or one completed probe.
+- If a supported strategy depends on a race that saw no violation in under 200 overlaps, that race is
+  called thin. That no other is, and that the report names it, are only tested.
 - What each strategy relies on agrees with a second table, of who is harmed when each behavior
   breaks. Both tables are the authors' judgment.
 - An experiment that breaks off is recorded as such, along with any violation that stopped it.

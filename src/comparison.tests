@@ -46,3 +46,14 @@ test "a fault in either survey is announced" {
   expect compare(real, staged).text.contains("DEMONSTRATION")
   expect compare(staged, real).text.contains("DEMONSTRATION")
 }
+
+test "a thin race is named on its own side, and makes no difference" {
+  var thin = clean_survey()
+  thin.findings[Int(Experiment.journal_race)].telling = 24
+  is_first = each(false, true)
+  comparison = if is_first { compare(thin, clean_survey()) } else { compare(clean_survey(), thin) }
+  expect comparison.is_same
+  expect comparison.text.count("Under 200") == 1
+  expect lines_of(comparison)[if is_first { 3 } else { 7 }]
+    == "Under 200 overlaps, so a rare violation could be missed: journal-race. Try a higher --effort."
+}

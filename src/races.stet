@@ -23,7 +23,6 @@ const longest_round = 1s
 const few_overlaps = 5
 
 // A race goes on for a while to get plenty of overlaps, and for longer to get enough for a result.
-const plenty = 200
 const time_for_plenty = 1s
 const time_for_enough = 5s
 
@@ -60,7 +59,7 @@ fn wants_more(finding: Finding, elapsed: Duration, effort: Int) -> Bool {
   if not verdicts.is_conclusive(finding) { return elapsed < time_for_enough * effort }
 
   // Crowded racers meet far less often, and so would miss a rare violation in the usual rounds.
-  (finding.telling < plenty * effort or finding.was_crowded())
+  (finding.telling < verdicts.plenty * effort or finding.was_crowded())
     and elapsed < time_for_plenty * effort
 }
 

@@ -58,6 +58,13 @@ pub fn add_circumstances(edit page: Page, survey: Survey) {
     )
   }
 
+  thin = survey.findings.filter(verdicts.is_thin).map(finding => label(finding.experiment.name))
+  if not thin.is_empty() {
+    page.line(
+      "Under {verdicts.plenty} overlaps, so a rare violation could be missed: {thin.join(", ")}. Try a higher --effort."
+    )
+  }
+
   if survey.was_interrupted { page.line("INTERRUPTED before it finished") }
   if not survey.faults.is_empty() {
     page.line("DEMONSTRATION: these faults were injected, so this isn't how the storage behaves.")

@@ -10,6 +10,6 @@ pub fn clean_survey() -> Survey {
     started: Moment.epoch(),
     effort: 1,
     faults: [],
-    findings: Experiment.all.map(experiment => Finding { experiment, trials: 5000, telling: 100 }),
+    findings: Experiment.all.map(experiment => Finding { experiment, trials: 5000, telling: 200 }),
   }
 }

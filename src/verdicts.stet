@@ -25,6 +25,17 @@ pub fn is_conclusive(finding: Finding) -> Bool {
   finding.trouble is none and finding.telling >= finding.experiment.method.needed
 }
 
+// With fewer overlaps than this, a race could well miss a rare violation.
+pub const plenty = 200
+
+// Whether it's a race that passed, but on few overlaps. That changes no verdict.
+pub fn is_thin(finding: Finding) -> Bool {
+  finding.experiment.method is :race
+    and finding.violations.is_empty()
+    and is_conclusive(finding)
+    and finding.telling < plenty
+}
+
 fn is_settled(experiment: Experiment, findings: [Finding]) -> Bool {
   findings.any(finding => finding.experiment == experiment and is_conclusive(finding))
 }
@@ -99,4 +110,16 @@ pub proof fn no_support_without_overlap(strategy: Strategy, findings: [Finding],
   }
 
   claim if strategy.relies_on().has(idle.tests) { verdict(strategy, findings) is not :supported }
+}
+
+// Each clean race behind a supported strategy had 200 overlaps, or else is called thin.
+pub proof fn no_quiet_support(strategy: Strategy, findings: [Finding], race: Experiment) {
+  require race.method is :race and strategy.relies_on().has(race.tests)
+  require every finding in findings {
+    if finding.experiment == race { finding.violations.is_empty() and finding.telling < 200 }
+  }
+
+  claim if verdict(strategy, findings) is :supported {
+    any finding in findings { finding.experiment == race and is_thin(finding) }
+  }
 }
