@@ -8,6 +8,8 @@
   for a write that was never there. That would break writes-visible, which refutes the same seven.
 - **Does a torn value count if a racer's death tore it?** Rules 6 and 7 meet there, and it's taken to
   count, since a reader saw it. That can only happen to what the control relies on.
+- **Is a race thin if it broke only another strategy's behavior?** Its outcome isn't "no violation",
+  so it isn't, though rule 8 would want it named. Only a saved survey that was edited can hold one.
 
 ## Rules that must always hold
 1. One violation refutes every strategy that relies on that behavior, whichever experiment saw it
@@ -30,7 +32,8 @@
 - A saved survey holds observations and no verdicts, which are worked out again when it's read.
 - A survey that an older build saved isn't flagged. Its overlaps are trusted, though that build may
   have counted preempted turns and unraced creations.
-- A violation counts even in a turn that was preempted, though the overlap doesn't.
+- A preempted overlap doesn't count, though a violation in it does. A request for a held flock or
+  range lock is an overlap.
 - The line about thin races is never wrapped, and names them in the order of the Experiments section.
   It follows any warning about CPUs or preemption, and precedes INTERRUPTED and DEMONSTRATION.
 - A survey never cleans up after another. `clean` keeps a scratch folder, and says why, if it has no

@@ -40,6 +40,7 @@ the strategies that they're built on. truncate-and-rewrite is a control that oug
 
 - **Refuted:** some experiment saw one of its behaviors break, even once. A rehearsal's failure is
   traced to its cause, so a stale read in the journal's rehearsal also refutes replacing by rename.
+  A rehearsal blames a kill for a missing save only if that save was seen just before the kill.
 - **Supported:** nothing broke, and every experiment that it depends on ran to its end with at least
   20 overlaps in a race, or 5 kills that landed mid-work.
 - **Inconclusive:** anything else. If a race had too few overlaps, try a higher `--effort`.
@@ -85,14 +86,15 @@ Proved, with where each proof stops:
 - An experiment that breaks off is recorded as such, along with any violation that stopped it.
   Telling which errors are violations, and getting a worker's error to the survey, are only tested.
 - When a round of a saving race is judged, one load that found no file or a torn value is recorded
-  as a violation. Stale reads, shared locks and flawed journals are only tested.
+  as a violation. Getting that load to the judge, if its racer is lost or the survey is interrupted,
+  is only tested. So are stale reads, shared locks and flawed journals.
 - Each overlap that a race counts takes two turns of its own. Each of those overlapped another
   process's turn, with one of the pair a change and neither marked as preempted. Timing the turns,
   noticing preemptions and not counting too few are only tested.
 - A rehearsal's kill counts as mid-work exactly when the last that was noted of the writer is that
   it began a save. The count that's loaded afterward is accepted only if it's the number of finished
-  saves, or one more if a save was under way. Getting the writer's words noted, and checking that a
-  journal has the right records, are only tested.
+  saves, or one more if a save was under way. Getting the writer's words noted, checking that a
+  journal has the right records, and telling whether the kill lost a save are only tested.
 - Replacing by rename writes and syncs before it renames, and syncs the folder afterward. A
   journal's save appends once and then syncs. Which file is synced, and the other recipes, are only
   tested.
