@@ -33,7 +33,7 @@ reports 'replace-by-rename: refuted'
 reports 'file-per-key: refuted'
 
 # Sends $1 to both readers about 15 ms into the first round, and then any $2 to the survey. Fails if
-# that came too late, which the overlaps of a finished round show, or before any load.
+# that came too late, which the overlaps of a finished round show, or too early for them to see a gap.
 lose_readers() {
   "$PROGRAM" survey db --only rename-race --fault rename-gap --effort 100 > report &
   until [ -e db/.surveyor-*/*-main ]; do kill -0 $! || exit 1; done
@@ -42,7 +42,7 @@ lose_readers() {
   kill "-$1" $readers
   if [ $# = 2 ]; then kill "-$2" $!; fi
   wait $! 2> /dev/null || true
-  grep -q 'overlaps: 0$' report
+  grep -q 'overlaps: 0$' report && grep -q 'a reader found no file' report
 }
 
 # What readers saw counts, though they die or hang before their first round is over.
