@@ -1,15 +1,10 @@
 # Notes
 
 ## Open questions
-- **Should a kill that leaves no whole value break writes-survive-kill?** It's taken not to, since
-  the control does that on healthy storage, and would refute every strategy. It counts against the
-  rehearsal. So `--only replace-kill --fault kill-loses-writes` refutes just the two that rename.
-- **Should write-kill look before it kills?** It isn't a rehearsal, so it doesn't, and blames the kill
-  for a write that was never there. That would break writes-visible, which refutes the same seven.
-- **Does a torn value count if a racer's death tore it?** Rules 6 and 7 meet there, and it's taken to
-  count, since a reader saw it. That can only happen to what the control relies on.
-- **Is a race thin if it broke only another strategy's behavior?** Its outcome isn't "no violation",
-  so it isn't, though rule 8 would want it named. Only a saved survey that was edited can hold one.
+- **Should `check` cite a survey twice if it's given twice?** It's listed twice, so its violations
+  are taken to be cited twice too.
+- **Are two surveys of one storage if both say that its file system is "unknown"?** They don't differ,
+  so they're taken to be, if the folder, host and kernel match too.
 
 ## Rules that must always hold
 1. One violation refutes every strategy that relies on that behavior, whichever experiment saw it
@@ -23,6 +18,9 @@
 6. A missing or torn value that a racer saw counts, however its round ends.
 7. Interrupting a survey, or losing a racer, never invents a violation.
 8. No race supports a strategy on under 200 overlaps without my being told.
+9. `check` exits with 0 only if all that my plan relies on was put to the test on one storage, with no
+   fault injected, and no survey that I gave saw any of it break.
+10. Reordering surveys, or giving one twice, changes no verdict.
 
 ## Other rules
 - Ctrl-C, SIGTERM or SIGHUP ends a survey early. It still cleans up, saves and reports what it saw,
@@ -34,8 +32,10 @@
   have counted preempted turns and unraced creations.
 - A preempted overlap doesn't count, though a violation in it does. A request for a held flock or
   range lock is an overlap.
-- The line about thin races is never wrapped, and names them in the order of the Experiments section.
-  It follows any warning about CPUs or preemption, and precedes INTERRUPTED and DEMONSTRATION.
+- A survey's line about thin races is never wrapped, and names them in the order of the Experiments
+  section. It follows any warning about CPUs or preemption, and precedes INTERRUPTED and DEMONSTRATION.
+- That line leaves out a race that saw any violation, even of only another strategy's behavior. This is
+  the one exception to rule 8, and takes a saved survey that was edited. `check` does call it thin.
 - A survey never cleans up after another. `clean` keeps a scratch folder, and says why, if it has no
   valid marker, was made under another host name or may be in use. If it holds a stranger's files,
   only the surveyor's own are removed.
@@ -43,18 +43,25 @@
 - A stale read in a round where a lock was shared, or the journal was flawed, is put down to that
   and not to the visibility of writes.
 - A racer that's lost adds just the first missing or torn value of that round to a violation's count.
+- A torn value that a reader saw counts even if a racer's death tore it, so rule 6 outranks rule 7.
+  That can only happen to what the control relies on.
 - A journal is audited even if its round broke off. Only the appends that were reported as finished
   are then held against it.
 - A rehearsal looks at its files just before each kill. A finished save that was seen then, and is
   gone afterward, breaks writes-survive-kill. Any other that's missing, before or after, counts
   against just that rehearsal. If the writer is still running, a journal's records count as seen only
   up to its first gap.
+- A kill that leaves no whole value counts against its rehearsal, and not writes-survive-kill, since
+  the control does that on healthy storage. So `--only replace-kill --fault kill-loses-writes` refutes
+  just the two that rename.
+- write-kill isn't a rehearsal, and doesn't look before it kills. It blames the kill even for a write
+  that was never there.
 - A call that the file system refuses is a violation, whichever experiment meets it: a lock, a
   rename, an append, an exclusive creation or the kernel's copy that isn't offered, a rename that
   fails even once with EACCES, EPERM, EBUSY or EXDEV, or a sync that fails for any reason but a full
   disk. Other errors only make the experiment inconclusive.
 - A file name that's refused is reported, and isn't a collision.
-- No strategy relies on holes surviving a copy, so that result changes no verdict.
+- No strategy relies on holes surviving a copy, so that result only matters to a plan that names it.
 - A race is inconclusive if the kernel doesn't count preemptions in /proc.
 - A worker that's silent for 60 s, or a wait of 30 s for a lock in a race, ends its experiment as
   inconclusive.
@@ -64,3 +71,7 @@
   filled-holes is on ext4. A masked fault isn't a missed one, so the exit code is still 0.
 - An interrupted `demo` says so, and counts only the faults that it tried.
 - `compare` ignores counts of trials, and never pools the two surveys' evidence.
+- In a plan, strategies and behaviors are spelled as in reports, with hyphens. A part may have an
+  experiment's name, and may repeat a need. A byte-order mark is skipped, and a comment needn't be UTF-8.
+- `check` reports only the first thing that it refuses. A file system's mount options are part of it,
+  so surveys with different ones are refused. Their numbers of CPUs may differ.
