@@ -103,7 +103,8 @@ pub table Strategy  | recipe: Str {
     | "Truncate the file, write it again and sync. This is the control, and is expected to fail."
 }
 
-const basics: List<Behavior> = [:writes_visible, :writes_survive_kill, :file_sync_accepted]
+// What every way of saving relies on.
+pub const basics: List<Behavior> = [:writes_visible, :writes_survive_kill, :file_sync_accepted]
 
 const for_replacing: List<Behavior> = [
   :replace_works,
