@@ -1,6 +1,7 @@
 // A survey for tests to start from, in which every experiment passed.
 import ./catalog { Experiment }
 import ./evidence { Finding }
+import ./pool { Pool, Source }
 import ./site { Site }
 import ./survey { Survey }
 
@@ -12,4 +13,11 @@ pub fn clean_survey() -> Survey {
     faults: [],
     findings: Experiment.all.map(experiment => Finding { experiment, trials: 5000, telling: 200 }),
   }
+}
+
+// The surveys are named 0.json, 1.json and so on.
+pub fn pool_of(surveys: [Survey]) -> Pool {
+  var pool = Pool()
+  for index, survey in surveys { pool.add(Source { name: "{index}.json", survey }) }
+  pool
 }
