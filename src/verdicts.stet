@@ -69,13 +69,13 @@ pub fn verdict(strategy: Strategy, findings: [Finding]) -> Verdict {
     not was_seen_broken(behavior, findings) and was_put_to_the_test(behavior, findings)
   }
 
-  needs = strategy.relies_on()
-  if needs.any(behavior => standing(behavior, findings) is :violated) { return :refuted }
-  if needs.all(behavior => standing(behavior, findings) is :held) {
-    :supported
-  } else {
-    :inconclusive
-  }
+  weigh(strategy.relies_on(), behavior => standing(behavior, findings))
+}
+
+// The verdict on a strategy or a part of a plan, from how each of its needs stands.
+pub fn weigh(needs: [Behavior], standing_of: fn(Behavior) -> Standing) -> Verdict {
+  if needs.any(behavior => standing_of(behavior) is :violated) { return :refuted }
+  if needs.all(behavior => standing_of(behavior) is :held) { :supported } else { :inconclusive }
 }
 
 spec fn was_seen_broken(behavior: Behavior, findings: [Finding]) -> Bool {
