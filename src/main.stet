@@ -7,10 +7,14 @@ import printf
 import sockets { Signals }
 import system { Disk, Fs }
 import tasks
+import ./assessment
 import ./catalog { Experiment }
 import ./comparison
 import ./demonstration
 import ./faults { Fault }
+import ./plan_report
+import ./plans { BadPlan, Part }
+import ./pool { Pool, Source }
 import ./report
 import ./site
 import ./survey { Effort, Survey }
@@ -48,9 +52,12 @@ type Action =
   | survey(folder: cli.File, SurveyOptions)  // run the experiments in a folder, and report
   | show(survey: cli.File)                   // print the report of a saved survey
   | compare(a: cli.File, b: cli.File)        // show how two saved surveys differ
+  | check(plan: cli.File, survey: Surveys)   // judge a plan on one or more saved surveys
   | demo(folder: cli.File)                   // inject each fault in turn, and show that it's caught
   | clean(folder: cli.File)                  // remove what interrupted surveys left in a folder
   | worker(folder: cli.File)                 // (internal) act as one of a survey's processes
+
+type Surveys = List<cli.File> where it.size > 0
 
 data SurveyOptions {
   save: cli.File?,         // also save the evidence to this new file
@@ -123,6 +130,33 @@ fn compare(a: Path, b: Path) -> u8 {
   if result.is_same { 0 } else { 1 }
 }
 
+fn load_plan(path: Path) -> List<Part> {
+  // A byte that isn't UTF-8 does no harm in a comment, and makes a bad line anywhere else.
+  plans.parse(io.read(path).utf8_lossy()) catch BadPlan(e) {
+    fail error.other("{path.display()}: {e}")
+  }
+}
+
+fn load_pool(files: [cli.File]) -> Pool {
+  var pool = Pool()
+  for file in files {
+    source = Source { name: file.text(), survey: load(file.path()) }
+    pool.add(source) catch e { fail error.other("{file.text()} can't be used: {e}") }
+  }
+
+  pool
+}
+
+fn check_plan(plan: Path, surveys: [cli.File]) -> u8 {
+  claim never uses files except [files.read]
+
+  parts = load_plan(plan)
+  pool = load_pool(surveys)
+  judged = assessment.judge(parts, pool)
+  Console.print(plan_report.render(parts, judged, pool).trim_end())
+  assessment.exit_code(judged)
+}
+
 fn demonstrate(folder: Path) -> u8 {
   var exhibits = List<demonstration.Exhibit>()
   is_tidy = in_workspace(
@@ -158,6 +192,7 @@ fn run(action: Action) -> u8 {
     :survey(folder, options) => interruptibly(() => run_survey(folder.path(), options))
     :show(file) => show(file.path())
     :compare(a, b) => compare(a.path(), b.path())
+    :check(plan, surveys) => check_plan(plan.path(), surveys)
     :demo(folder) => interruptibly(() => demonstrate(folder.path()))
     :clean(folder) => clean(folder.path())
     :worker(folder) => {

@@ -3,6 +3,7 @@
 import sim
 import unix { Process }
 import server/scenarios { CommandResult, read_file, run_command, start_command }
+import ./evidence { Finding }
 import ./turns { Outcome, Span, Turn }
 
 test "clean says what it kept, and why" with scenarios {
@@ -421,6 +422,128 @@ test "in any rehearsal, a save that was never there counts against that rehearsa
       report = run_command("survey db --only {rehearsal}-kill --fault split-writes").stdout
       broken = report.lines().filter_map(line => line.strip_prefix("  Broke ")?.words().first())
       expect broken.join(" ") == "{rehearsal}-works"
+    },
+  )
+}
+
+const database_plan =
+  "# my database\nlog: append-to-journal range-lock-excludes\ncheckpoint: log replace-by-rename\n"
+
+fn passed(experiment: Experiment, telling: Size) -> Finding {
+  Finding {
+    experiment,
+    trials: if experiment.method is :race { 4000 + telling } else { telling },
+    telling,
+  }
+}
+
+fn survey_at(hour: Int, effort: Effort, findings: [Finding]) -> Survey {
+  Survey {
+    site: site.Site {
+      folder: "/srv/db",
+      file_system: "nfs4 (rw,relatime)",
+      host: "db1",
+      kernel: "6.8.0",
+      cpus: 4,
+    },
+    started: Moment.from_seconds(1_799_107_200) + 1h * hour,  // on 2027-01-05
+    effort,
+    faults: [],
+    findings,
+  }
+}
+
+// A whole survey of healthy storage, where only the control fails.
+fn whole_survey(hour: Int) -> Survey {
+  var findings = Experiment.all.map(experiment => {
+    passed(experiment, match experiment.method {
+      :race => 500
+      :kill => 8
+      :probe => 1
+    })
+  })
+
+  for race in [Experiment.overwrite_race, :rewrite_race] {
+    findings[Int(race)].add_violation(race.tests, "a reader found a torn or empty value")
+  }
+
+  survey_at(hour, 1, findings)
+}
+
+fn expect_check(plan: [u8], surveys: [(Str, Survey)], expected: CommandResult) {
+  scenarios.run(main, autostart: false, files: [("db.plan", plan)], () => {
+    for (name, survey) in surveys { scenarios.write_file(name, json.encode(survey)) }
+    expect run_command("check db.plan " + surveys.map(named => named.0).join(" ")) == expected
+  })
+}
+
+const supported_report: Str = embed "golden/supported.txt"
+
+test "check supports a plan on a whole, healthy survey" with scenarios {
+  expect_check(database_plan, [("first.json", whole_survey(9))], CommandResult {
+    stdout: supported_report,
+  })
+}
+
+fn refusal(message: Str) -> CommandResult {
+  CommandResult { exit_code: 2, stderr: "surveyor: {message}\n" }
+}
+
+test "check refuses the first survey that's staged or of other storage" with scenarios {
+  staged = Survey { ..survey_at(10, 1, [passed(:rename_race, 0)]), faults: [:no_overlap] }
+  var laptop = survey_at(10, 1, [passed(:rename_race, 500)])
+  laptop.site.host = "laptop"
+  expect_check(
+    database_plan,
+    [("first.json", whole_survey(9)), ("staged.json", staged), ("laptop.json", laptop)],
+    refusal(
+      "\"staged.json\" can't be used: the fault no-overlap was injected, so it isn't how the storage behaves"
+    ),
+  )
+  expect_check(
+    database_plan,
+    [("first.json", whole_survey(9)), ("laptop.json", laptop), ("staged.json", staged)],
+    refusal("\"laptop.json\" can't be used: its host is laptop, but the first survey's is db1"),
+  )
+}
+
+test "check refuses a bad plan before it looks at a survey" with scenarios {
+  (plan, message) = each(
+    (
+      "# my database\n\ncheckpoint: log replace-by-rename\nlog: append-to-journal\n",
+      "line 3: log isn't a behavior, a strategy or an earlier part",
+    ),
+    ("# my database\n", "the plan has no parts"),
+  )
+
+  var survey = whole_survey(9)
+  if each(false, true) { survey.faults.push(:no_overlap) }
+  expect_check(plan, [("first.json", survey)], refusal("\"db.plan\": {message}"))
+}
+
+test "a plan's comment needn't be UTF-8" with scenarios {
+  latin1: List<u8> = ['#', 0xe9, '\n']
+  expect_check(concat([latin1, database_plan]), [("first.json", whole_survey(9))], CommandResult {
+    stdout: supported_report,
+  })
+}
+
+test "check needs a survey, and files that it can read" with scenarios {
+  (operands, why) = each(
+    ("plan", "SURVEY"),
+    ("absent good", "absent"),
+    ("plan good absent", "absent"),
+    ("plan good plan", "\"plan\" isn't a saved survey"),
+  )
+
+  scenarios.run(
+    main,
+    autostart: false,
+    files: [("plan", database_plan), ("good", saved_survey)],
+    () => {
+      result = run_command("check {operands}")
+      expect (result.exit_code, result.stdout) == (2, "")
+      expect result.stderr.contains(why)
     },
   )
 }

@@ -2,7 +2,7 @@
 import printf
 import system
 import time
-import ./catalog { Behavior, Strategy, label }
+import ./catalog { Behavior, Experiment, Strategy, label }
 import ./evidence { Finding }
 import ./page { Page }
 import ./survey { Survey }
@@ -43,6 +43,15 @@ pub fn render(survey: Survey) -> Text {
 }
 
 pub fn add_circumstances(edit page: Page, survey: Survey) {
+  add_conditions(edit page, survey)
+  add_thin_races(
+    edit page,
+    survey.findings.filter(verdicts.is_thin).map(finding => finding.experiment),
+  )
+  add_interruption_and_faults(edit page, survey)
+}
+
+pub fn add_conditions(edit page: Page, survey: Survey) {
   site = survey.site
   page.line(
     "{site.file_system} on {site.host}, Linux {site.kernel}, {site.cpus.with_noun("CPU", "CPUs")}"
@@ -57,14 +66,17 @@ pub fn add_circumstances(edit page: Page, survey: Survey) {
       "Racers were often preempted, as on a busy machine, so a clean race is weaker evidence."
     )
   }
+}
 
-  thin = survey.findings.filter(verdicts.is_thin).map(finding => label(finding.experiment.name))
-  if not thin.is_empty() {
-    page.line(
-      "Under {verdicts.plenty} overlaps, so a rare violation could be missed: {thin.join(", ")}. Try a higher --effort."
-    )
-  }
+pub fn add_thin_races(edit page: Page, races: [Experiment]) {
+  if races.is_empty() { return }
+  names = races.map(race => label(race.name)).join(", ")
+  page.line(
+    "Under {verdicts.plenty} overlaps, so a rare violation could be missed: {names}. Try a higher --effort."
+  )
+}
 
+pub fn add_interruption_and_faults(edit page: Page, survey: Survey) {
   if survey.was_interrupted { page.line("INTERRUPTED before it finished") }
   if not survey.faults.is_empty() {
     page.line("DEMONSTRATION: these faults were injected, so this isn't how the storage behaves.")

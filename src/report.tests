@@ -1,4 +1,3 @@
-import ./catalog { Experiment }
 import ./faults { Fault }
 import ./samples { clean_survey }
 
