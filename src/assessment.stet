@@ -1,7 +1,9 @@
-// Judges the parts of a plan on a pool of surveys.
+// Judges the parts of a plan on a pool of surveys, and finds what is left to run.
 import ./catalog { Behavior, Experiment }
+import ./evidence { Finding }
 import ./plans { Part }
 import ./pool { Pool }
+import ./survey { Effort, max_effort }
 import ./verdicts { Verdict }
 
 // Returns a verdict for each part, in the plan's order.
@@ -27,6 +29,61 @@ pub fn exit_code(judged: [Verdict]) -> u8 {
   claim (result == 0) == every verdict in judged { verdict is :supported }
 
   if judged.has(:refuted) { 1 } else if judged.has(:inconclusive) { 3 } else { 0 }
+}
+
+// The experiments that are unsettled or thin, in the order that a survey runs them. A refuted part
+// asks for none, since no survey could change its verdict.
+pub fn left_to_run(parts: [Part], judged: [Verdict], findings: [Finding]) -> List<Experiment> {
+  require judged.size == parts.size
+
+  // No race supports a part on under 200 overlaps without being listed, and called thin.
+  claim every race: Experiment {
+    if race.method is :race
+        and (any at, part in parts {
+          judged[at] is not :refuted and part.relies_on.has(race.tests)
+        })
+        and (every finding in findings {
+          if finding.experiment == race and finding.trouble is none { finding.telling < 200 }
+        }) {
+      result.has(race) and is_thin(race, findings) == verdicts.is_settled(race, findings)
+    }
+  }
+
+  Experiment.all.filter(experiment => {
+    is_still_needed(experiment, parts, judged)
+      and (not verdicts.is_settled(experiment, findings) or is_thin(experiment, findings))
+  })
+}
+
+fn is_still_needed(experiment: Experiment, parts: [Part], judged: [Verdict]) -> Bool {
+  for at, part in parts {
+    if judged[at] is not :refuted and part.relies_on.has(experiment.tests) { return true }
+  }
+
+  false
+}
+
+// Unlike in one survey's report, a race that broke some other behavior can be thin.
+pub fn is_thin(experiment: Experiment, findings: [Finding]) -> Bool {
+  experiment.method is :race
+    and verdicts.is_settled(experiment, findings)
+    and not findings.any(finding => {
+      finding.experiment == experiment
+        and verdicts.is_conclusive(finding)
+        and finding.telling >= verdicts.plenty
+    })
+}
+
+// Ten times the highest effort at which any of them ran to its end, if one did.
+pub fn next_effort(experiments: [Experiment], pool: Pool) -> Effort? {
+  efforts = pool.sources.filter_map(source => {
+    finished_one = source.survey.findings.any(
+      finding => experiments.has(finding.experiment) and finding.trouble is none
+    )
+    if finished_one { Int(source.survey.effort) } else { none }
+  })
+
+  min(10 * (try efforts.max()), max_effort)
 }
 
 spec fn any_saw_broken(behavior: Behavior, pool: Pool) -> Bool {

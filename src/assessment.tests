@@ -1,4 +1,3 @@
-import ./evidence { Finding }
 import ./samples { clean_survey, pool_of }
 import ./survey { Survey }
 
@@ -41,7 +40,7 @@ type Tried = Int where 0 <= it < 5
 type Count = Int where 0 <= it < 8
 type Ending = finishes | breaks_off | sees_broken(Tried) | breaks_off_at(Tried)
 data Run { experiment: Tried, count: Count, ending: Ending }
-data Sketch { effort: survey.Effort, runs: List<Run> }
+data Sketch { effort: Effort, runs: List<Run> }
 
 fn Run.finding(self) -> Finding {
   var finding = Finding { experiment: tried[@experiment], trials: 900, telling: counts[@count] }
@@ -95,4 +94,45 @@ test "verdicts agree with a plain model, in any order and with repeats" (
   expected = parts.map(part => model_verdict(part, surveys))
   expect judge(parts, pool_of(surveys)) == expected
   expect judge(parts, pool_of(surveys.reversed() + surveys)) == expected
+}
+
+test "what's left to run agrees with a plain model" (
+  needs: List<List<Tried>>,
+  sketches: List<Sketch>,
+) {
+  (parts, surveys) = (needs.map(own => part_needing(own)), sketches.map(sketch => sketch.survey()))
+  unrefuted = parts.filter(part => model_verdict(part, surveys) is not :refuted)
+  var wanted = List<Experiment>(), thin = List<Experiment>(), highest = 0
+  for experiment in Experiment.all {
+    if not unrefuted.any(part => part.relies_on.has(experiment.tests)) { continue }
+    if surveys.any(survey => model_settles(survey, experiment, overlaps: 200)) { continue }
+    wanted.push(experiment)
+    if surveys.any(survey => model_settles(survey, experiment)) { thin.push(experiment) }
+    for survey in surveys {
+      if survey.findings.any(run => run.experiment == experiment and run.trouble is none) {
+        highest = max(highest, survey.effort)
+      }
+    }
+  }
+
+  pool = pool_of(surveys)
+  left = left_to_run(parts, judge(parts, pool), pool.findings())
+  expect left == wanted
+  expect left.filter(experiment => is_thin(experiment, pool.findings())) == thin
+  expect (next_effort(left, pool) else 0) == min(10 * highest, 1_000_000)
+}
+
+test "a race is thin though it broke another behavior, or had plenty in a run that broke off" {
+  var few = clean_survey(), broken_off = Survey { ..clean_survey(), effort: 50 }
+  few.findings[Int(Experiment.append_race)].telling = 199
+  few.findings[Int(Experiment.append_race)].add_violation(:flock_excludes, "two held it")
+  broken_off.findings[Int(Experiment.append_race)].trouble = "the disk is full"
+  pool = pool_of([few, broken_off])
+  expect is_thin(:append_race, pool.findings())
+  expect next_effort([:append_race], pool) == 10
+}
+
+test "the next effort is at most a million" {
+  (effort, next) = each((99_999, 999_990), (100_001, 1_000_000), (1_000_000, 1_000_000))
+  expect next_effort([:append_race], pool_of([Survey { ..clean_survey(), effort }])) == next
 }

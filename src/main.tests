@@ -485,6 +485,80 @@ test "check supports a plan on a whole, healthy survey" with scenarios {
   })
 }
 
+const thin_report: Str = embed "golden/thin.txt"
+
+test "a rerun with 200 overlaps ends a race's thinness" with scenarios {
+  var first = whole_survey(9)
+  for (race, overlaps) in [
+    (Experiment.range_lock_race, 199),
+    (:replace_race, 23),
+    (:journal_race, 69),
+    (:flock_update_race, 25),
+  ] {
+    first.findings[Int(race)] = passed(race, overlaps)
+  }
+
+  rerun = survey_at(10, 10, [passed(:replace_race, 200), passed(:journal_race, 719)])
+  expect_check(database_plan, [("first.json", first), ("rerun.json", rerun)], CommandResult {
+    stdout: thin_report,
+  })
+}
+
+const refuted_report: Str = embed "golden/refuted.txt"
+
+test "check remembers each violation, and asks nothing more for a refuted part" with scenarios {
+  var first = Survey { ..survey_at(9, 1, [passed(:rename_race, 40)]), was_interrupted: true }
+  first.findings[0].add_violation(:atomic_rename, "a reader found no file")
+  first.findings[0].trouble = "the survey was interrupted"
+
+  var second = whole_survey(10), replacing = passed(:replace_race, 300)
+  replacing.charge([:replace_works, :atomic_rename], "a reader found no file")
+  second.findings[Int(Experiment.replace_race)] = replacing
+  second.findings[Int(Experiment.create_race)] = passed(:create_race, 30)
+  second.findings[Int(Experiment.journal_kill)].telling = 4
+
+  rerun = survey_at(11, 100, [passed(:rename_race, 90_000), passed(:replace_race, 20_000)])
+  expect_check(
+    "table: replace-by-rename\nlog: append-to-journal\n",
+    [("first.json", first), ("second.json", second), ("rerun.json", rerun)],
+    CommandResult { exit_code: 1, stdout: refuted_report },
+  )
+}
+
+const common_three: List<Finding> = [
+  passed(:write_kill, 8),
+  passed(:visibility, 1),
+  passed(:file_sync, 1),
+]
+
+const repeated_report: Str = embed "golden/repeated.txt"
+
+test "check lists a survey that's given twice, and adds up no overlaps" with scenarios {
+  races: List<Finding> = [passed(:create_race, 19), passed(:flock_race, 150)]
+  var a = survey_at(9, 1, races + common_three)
+  a.site.cpus = 1
+  expect_check(
+    "\r\n  pid-file :\texclusive-create  flock-excludes # one server\r\n",
+    [("a.json", a), ("b.json", survey_at(10, 3, races)), ("a.json", a)],
+    CommandResult { exit_code: 3, stdout: repeated_report },
+  )
+}
+
+const not_run_report: Str = embed "golden/not_run.txt"
+
+test "Next quotes the folder, and has no effort if nothing in it ran to its end" with scenarios {
+  broken_off = Finding { ..passed(:flock_race, 900), trouble: "a worker ended unexpectedly" }
+  var a = survey_at(9, 1, common_three + [passed(:journal_race, 500)])
+  var b = survey_at(10, 5, [passed(:append_race, 500), broken_off, passed(:journal_kill, 8)])
+  a.site.folder = "/srv/my db"
+  b.site.folder = "/srv/my db"
+  expect_check(
+    "backup: file-sync-accepted holes-survive-copy\nlog: append-to-journal\nlock: flock-excludes\n",
+    [("a.json", a), ("b.json", b)],
+    CommandResult { exit_code: 3, stdout: not_run_report },
+  )
+}
+
 fn refusal(message: Str) -> CommandResult {
   CommandResult { exit_code: 2, stderr: "surveyor: {message}\n" }
 }

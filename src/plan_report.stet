@@ -1,5 +1,6 @@
-// Words the check of a plan: the surveys, the verdicts on its parts and the reasons for them.
-import ./catalog { Behavior, label }
+// Words the check of a plan: the surveys, the verdicts, the reasons and what to run next.
+import ./assessment
+import ./catalog { Behavior, Experiment, label }
 import ./page { Page }
 import ./plans { Part }
 import ./pool { Pool }
@@ -19,8 +20,15 @@ pub fn render(parts: [Part], judged: [Verdict], pool: Pool) -> Text {
     report.add_interruption_and_faults(edit page, source.survey)
   }
 
+  findings = pool.findings()
+  left = assessment.left_to_run(parts, judged, findings)
+  thin = left.filter(experiment => assessment.is_thin(experiment, findings))
+  if not thin.is_empty() { page.line() }
+  report.add_thin_races(edit page, thin)
+
   add_verdicts(edit page, parts, judged)
   add_reasons(edit page, parts, judged, pool)
+  if not left.is_empty() { add_next(edit page, folder, left, pool) }
   page.text
 }
 
@@ -68,4 +76,14 @@ fn cite(behavior: Behavior, pool: Pool) -> Text {
   }
 
   "see " + cited.join(", ")
+}
+
+fn add_next(edit page: Page, folder: Str, experiments: [Experiment], pool: Pool) {
+  var command = "surveyor survey {report.shell_word(folder)}"
+  for experiment in experiments { command.add(" --only {label(experiment.name)}") }
+  if assessment.next_effort(experiments, pool) is some(effort) { command.add(" --effort {effort}") }
+
+  page.heading("Next")
+  page.line("Run this with --save, and check again with that survey added.")
+  page.line("  {command}")
 }

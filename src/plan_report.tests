@@ -1,5 +1,3 @@
-import ./assessment
-import ./catalog { Experiment }
 import ./samples { clean_survey, pool_of }
 import ./survey { Survey }
 
@@ -33,4 +31,17 @@ test "a survey is listed with its warnings, but not its own thin races" {
     "",
     "Verdicts",
   ]
+}
+
+test "the thin line and Next go by a survey's order, and aren't wrapped" {
+  var survey = clean_survey()
+  for edit finding in survey.findings { finding.telling = 20 }
+  survey.findings.reverse()
+  lines = report_on("a: append-to-journal range-lock-excludes replace-by-rename", [survey]).lines()
+  races = [
+    "rename-race", "append-race", "create-race", "range-lock-race", "replace-race", "journal-race",
+  ]
+  expect lines[6]
+    == "Under 200 overlaps, so a rare violation could be missed: {races.join(", ")}. Try a higher --effort."
+  expect lines.last() == "  surveyor survey /mnt/db --only {races.join(" --only ")} --effort 10"
 }

@@ -149,7 +149,7 @@ fn rerun_command(survey: Survey, finding: Finding) -> Text {
   command
 }
 
-fn shell_word(path: Str) -> Text {
+pub fn shell_word(path: Str) -> Text {
   bytes = system.raw_name_bytes(path)
   if bytes.all(is_plain) { return path }
   if bytes == path.bytes and printf.replace_control_chars(path) == path {

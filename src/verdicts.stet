@@ -36,7 +36,7 @@ pub fn is_thin(finding: Finding) -> Bool {
     and finding.telling < plenty
 }
 
-fn is_settled(experiment: Experiment, findings: [Finding]) -> Bool {
+pub fn is_settled(experiment: Experiment, findings: [Finding]) -> Bool {
   findings.any(finding => finding.experiment == experiment and is_conclusive(finding))
 }
 

@@ -1,0 +1,50 @@
+Check of /srv/my db
+
+a.json
+nfs4 (rw,relatime) on db1, Linux 6.8.0, 4 CPUs
+Started 2027-01-05T09:00:00.000Z, with effort 1
+
+b.json
+nfs4 (rw,relatime) on db1, Linux 6.8.0, 4 CPUs
+Started 2027-01-05T10:00:00.000Z, with effort 5
+
+Verdicts
+========
+PART    RACES AND KILLS  POWER LOSS
+backup  inconclusive     not tested
+log     supported        not tested
+lock    inconclusive     not tested
+
+Supported means that all that a part relies on was put to the test and never broke, which is
+evidence and not proof. The parts themselves were not rehearsed. Every process ran on one machine,
+so this says nothing about clients on several.
+
+Power loss was not tested, and no verdict covers it. A killed process leaves the kernel's cache
+intact, and a sync that reports success may not have reached the device.
+
+Reasons
+=======
+
+backup: inconclusive
+    not run  holes-survive-copy   see holes
+    held     writes-visible       see visibility
+    held     writes-survive-kill  see write-kill
+    held     file-sync-accepted   see file-sync
+
+log: supported
+    held  journal-works        see journal-race, journal-kill
+    held  atomic-append        see append-race
+    held  writes-visible       see visibility
+    held  writes-survive-kill  see write-kill
+    held  file-sync-accepted   see file-sync
+
+lock: inconclusive
+    inconclusive  flock-excludes       see flock-race
+    held          writes-visible       see visibility
+    held          writes-survive-kill  see write-kill
+    held          file-sync-accepted   see file-sync
+
+Next
+====
+Run this with --save, and check again with that survey added.
+  surveyor survey '/srv/my db' --only flock-race --only holes
