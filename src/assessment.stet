@@ -3,7 +3,7 @@ import ./catalog { Behavior, Experiment }
 import ./evidence { Finding }
 import ./plans { Part }
 import ./pool { Pool }
-import ./survey { Effort, max_effort }
+import ./survey { Effort }
 import ./verdicts { Verdict }
 
 // Returns a verdict for each part, in the plan's order.
@@ -83,7 +83,7 @@ pub fn next_effort(experiments: [Experiment], pool: Pool) -> Effort? {
     if finished_one { Int(source.survey.effort) } else { none }
   })
 
-  min(10 * (try efforts.max()), max_effort)
+  min(10 * (try efforts.max()), 1_000_000)
 }
 
 spec fn any_saw_broken(behavior: Behavior, pool: Pool) -> Bool {

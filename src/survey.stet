@@ -15,10 +15,8 @@ import ./storage { LockKind, Storage }
 import ./worker { Briefing }
 import ./workspace { Workspace }
 
-pub const max_effort = 1_000_000
-
 // Multiplies the number of trials. The largest would run for months.
-pub type Effort = Int where 1 <= it <= max_effort
+pub type Effort = Int where 1 <= it <= 1_000_000
 
 pub data Survey {
   site: Site,
