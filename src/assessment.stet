@@ -4,7 +4,14 @@ import ./evidence { Finding }
 import ./plans { Part }
 import ./pool { Pool }
 import ./survey { Effort }
-import ./verdicts { Verdict }
+import ./verdicts { Standing, Verdict }
+
+pub fn standing(behavior: Behavior, pool: Pool) -> Standing {
+  claim (result is :violated) == any_saw_broken(behavior, pool)
+  claim (result is :held) == (not any_saw_broken(behavior, pool) and was_tested(behavior, pool))
+
+  verdicts.standing(behavior, pool.findings())
+}
 
 // Returns a verdict for each part, in the plan's order.
 pub fn judge(parts: [Part], pool: Pool) -> List<Verdict> {
@@ -20,8 +27,7 @@ pub fn judge(parts: [Part], pool: Pool) -> List<Verdict> {
   }
 
   // Each standing is worked out once, however many parts there are.
-  findings = pool.findings()
-  standings = Behavior.all.map(behavior => verdicts.standing(behavior, findings))
+  standings = Behavior.all.map(behavior => standing(behavior, pool))
   parts.map(part => verdicts.weigh(part.relies_on, behavior => standings[Int(behavior)]))
 }
 

@@ -138,6 +138,14 @@ fn load_plan(path: Path) -> List<Part> {
 }
 
 fn load_pool(files: [cli.File]) -> Pool {
+  // No survey that she gave is left out.
+  claim if succeeds { result.sources.size == files.size }
+  claim if succeeds {
+    every load returned survey {
+      any source in result.sources { source.survey == survey }
+    }
+  }
+
   var pool = Pool()
   for file in files {
     source = Source { name: file.text(), survey: load(file.path()) }
@@ -149,6 +157,11 @@ fn load_pool(files: [cli.File]) -> Pool {
 
 fn check_plan(plan: Path, surveys: [cli.File]) -> u8 {
   claim never uses files except [files.read]
+  claim if succeeds and result == 0 {
+    every load_plan returned parts {
+      every load_pool returned pool { assessment.is_safe_to_move(parts, pool) }
+    }
+  }
 
   parts = load_plan(plan)
   pool = load_pool(surveys)

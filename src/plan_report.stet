@@ -47,9 +47,8 @@ fn add_verdicts(edit page: Page, parts: [Part], judged: [Verdict]) {
 
 fn add_reasons(edit page: Page, parts: [Part], judged: [Verdict], pool: Pool) {
   page.heading("Reasons")
-  findings = pool.findings()
   rows: List<List<Text>> = Behavior.all.map(behavior => {
-    [verdicts.standing(behavior, findings).word, label(behavior.name), cite(behavior, pool)]
+    [assessment.standing(behavior, pool).word, label(behavior.name), cite(behavior, pool)]
   })
 
   for at, part in parts {
