@@ -73,5 +73,7 @@
 - `compare` ignores counts of trials, and never pools the two surveys' evidence.
 - In a plan, strategies and behaviors are spelled as in reports, with hyphens. A part may have an
   experiment's name, and may repeat a need. A byte-order mark is skipped, and a comment needn't be UTF-8.
-- `check` reports only the first thing that it refuses. A file system's mount options are part of it,
-  so surveys with different ones are refused. Their numbers of CPUs may differ.
+- `check` reports only the first thing that it refuses. Giving no survey is a mistake in the command
+  line, which is refused before the plan is read.
+- A file system's mount options are part of it, so `check` refuses surveys with different ones. Their
+  numbers of CPUs may differ.

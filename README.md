@@ -12,6 +12,7 @@ tens of MB, all in a private scratch folder that it removes afterward.
     surveyor survey /tmp/db --fault rename-gap --save after.json    # stage a failure
     surveyor compare before.json after.json
     surveyor show before.json                                 # print a saved report again
+    surveyor check db.plan before.json                        # judge a plan on saved surveys
     surveyor demo /tmp/db                                     # stage every fault in turn
     surveyor clean /tmp/db                                    # tidy up after a killed survey
 
@@ -27,9 +28,9 @@ these, then traces each to its experiments, and gives the command that reruns ea
     cache-by-mtime           supported        not tested
     truncate-and-rewrite     refuted          not tested
 
-The exit code is 2 for an error. It's 1 if `compare` finds a difference, `demo` misses a fault or
-`clean` keeps something. A survey that finishes exits with 0, whatever its verdicts. If standard
-output can't be written, the code is 101.
+The exit code is 2 for an error. It's 1 if `compare` finds a difference, `check` refutes a part,
+`demo` misses a fault or `clean` keeps something. It's 3 if `check` is inconclusive. A survey that
+finishes exits with 0, whatever its verdicts. If standard output can't be written, the code is 101.
 
 ## How it reasons
 
@@ -54,6 +55,31 @@ times intersect, at least one of which changes something. Asking for an flock or
 another process holds it is an overlap too. None counts if either process was preempted, since the
 calls may then never have met. Faults change what the file operations really do, and the code that
 judges trials isn't told.
+
+## Checking a plan
+
+`surveyor check PLAN SURVEY...` judges a design that mixes ways of saving, on all the surveys that you
+give it, and writes no file. Each line of a plan has a part's name, a colon and its needs.
+
+    # my database
+    log: append-to-journal range-lock-excludes
+    checkpoint: log replace-by-rename
+
+A name has only a to z, digits and hyphens, and isn't that of a strategy, a behavior or another part.
+A need is a behavior, or a strategy or an earlier part, which stands for all that it relies on. Every
+part also relies on writes-visible, writes-survive-kill and file-sync-accepted.
+
+A part is refuted if any survey saw one of its behaviors break, even an interrupted survey. Otherwise
+it's supported if each of its experiments is settled, which means that some one survey ran it to its
+end and met the bar above. Counts are never added across surveys, and the parts themselves aren't
+rehearsed. The exit code is 0 if every part is supported, 1 if any is refuted, and else 3.
+
+Here a race is thin if it's settled, but never with 200 overlaps. If parts that aren't refuted have
+unsettled or thin experiments, the report ends with one command that runs them, at ten times the
+highest effort at which any of them finished. Save that survey, and check again with it added.
+
+A bad plan is refused with exit code 2. So is a survey with an injected fault, or one whose folder,
+file system, host or kernel differs from the first survey's.
 
 ## What it can't show
 
@@ -81,6 +107,16 @@ Proved, with where each proof stops:
   without trouble and with 20 overlaps, 5 kills mid-work or one completed probe.
 - If a supported strategy depends on a race that saw no violation in under 200 overlaps, that race is
   called thin. That no other is, and that the report names it, are only tested.
+- A part of a plan is refuted exactly when some survey holds a violation of a behavior that it relies
+  on. It's supported exactly when none does, and each of its experiments was settled within one survey.
+  Reordering or repeating surveys changes no verdict.
+- `check` exits with 0 only if every part is supported in that sense, on every survey that it read.
+  None of those has a fault, and all name one folder, file system, host and kernel. A plan has at least
+  one part, and each relies on the common three. Turning the plan's words into parts and behaviors, and
+  reading the right files, are only tested. `check` uses files only to read them.
+- If a part that isn't refuted depends on a race that never finished with 200 overlaps, that race is
+  among those left to run, and is called thin if it's settled. The rest of Next, and that the report
+  names them, are only tested.
 - What each strategy relies on agrees with a second table, of who is harmed when each behavior
   breaks. Both tables are the authors' judgment.
 - An experiment that breaks off is recorded as such, along with any violation that stopped it.
