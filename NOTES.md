@@ -1,10 +1,10 @@
 # Notes
 
 ## Open questions
-- **Should `check` cite a survey twice if it's given twice?** It's listed twice, so its violations
-  are taken to be cited twice too.
-- **Are two surveys of one storage if both say that its file system is "unknown"?** They don't differ,
-  so they're taken to be, if the folder, host and kernel match too.
+- **Should a violation in a survey that's too old still refute a part?** `--since` was asked to judge
+  the plan on the other surveys alone, but that would break rules 1 and 9, which weren't lifted. So the
+  violation still counts: its behavior is VIOLATED, not "held" or "not run", the old survey is cited, and
+  the exit code is 1. To be rid of a replaced server's violation, leave its survey off the command line.
 
 ## Rules that must always hold
 1. One violation refutes every strategy that relies on that behavior, whichever experiment saw it
@@ -21,6 +21,7 @@
 9. `check` exits with 0 only if all that my plan relies on was put to the test on one storage, with no
    fault injected, and no survey that I gave saw any of it break.
 10. Reordering surveys, or giving one twice, changes no verdict.
+11. With `--since TIME`, no part is supported on the strength of a survey that started before TIME.
 
 ## Other rules
 - Ctrl-C, SIGTERM or SIGHUP ends a survey early. It still cleans up, saves and reports what it saw,
@@ -77,3 +78,12 @@
   line, which is refused before the plan is read.
 - A file system's mount options are part of it, so `check` refuses surveys with different ones. Their
   numbers of CPUs may differ.
+- A survey that's given to `check` twice is listed twice, and its violations are cited twice.
+- Two surveys whose file system is "unknown" are of one storage if the folder, host and kernel match.
+- A survey is old if it started before `--since`, to the microsecond. It's read, refused and listed like
+  any other, and marked TOO OLD. Only its violations count: it settles no experiment, keeps no race from
+  being thin, and has no say in Next's effort. Every survey may be old.
+- A `--since` timestamp follows RFC 3339's grammar. So `t` and `z` may be lowercase, but a space for the
+  `T`, or an offset such as `+01` or `+0100`, is refused. So is a time outside the years 0 to 9999 in UTC,
+  which a Started line can't show. A leap second is read as the second after it.
+- If `--since` is given twice, the last one counts.
