@@ -10,7 +10,12 @@ pub fn standing(behavior: Behavior, pool: Pool) -> Standing {
   claim (result is :violated) == any_saw_broken(behavior, pool)
   claim (result is :held) == (not any_saw_broken(behavior, pool) and was_tested(behavior, pool))
 
-  verdicts.standing(behavior, pool.findings())
+  // A violation counts however old its survey is, by rules 1 and 9 of NOTES.md.
+  for source in pool.sources {
+    if source.survey.findings.any(finding => finding.saw_broken(behavior)) { return :violated }
+  }
+
+  verdicts.standing(behavior, pool.recent_findings())
 }
 
 // Returns a verdict for each part, in the plan's order.
@@ -80,13 +85,13 @@ pub fn is_thin(experiment: Experiment, findings: [Finding]) -> Bool {
     })
 }
 
-// Ten times the highest effort at which any of them ran to its end, if one did.
+// Ten times the highest effort at which any of them ran to its end in a recent survey, if one did.
 pub fn next_effort(experiments: [Experiment], pool: Pool) -> Effort? {
   efforts = pool.sources.filter_map(source => {
     finished_one = source.survey.findings.any(
       finding => experiments.has(finding.experiment) and finding.trouble is none
     )
-    if finished_one { Int(source.survey.effort) } else { none }
+    if finished_one and not pool.is_old(source) { Int(source.survey.effort) } else { none }
   })
 
   min(10 * (try efforts.max()), 1_000_000)
@@ -106,12 +111,13 @@ spec fn was_tested(behavior: Behavior, pool: Pool) -> Bool {
   }
 }
 
-// Whether some one survey ran the experiment to its end, with that many telling trials.
+// Whether some one recent survey ran the experiment to its end, with that many telling trials.
 spec fn any_finished(experiment: Experiment, telling: Int, pool: Pool) -> Bool {
   any source in pool.sources {
-    any finding in source.survey.findings {
-      finding.experiment == experiment and finding.trouble is none and finding.telling >= telling
-    }
+    (if pool.since is some(since) { source.survey.started >= since })
+      and any finding in source.survey.findings {
+        finding.experiment == experiment and finding.trouble is none and finding.telling >= telling
+      }
   }
 }
 
@@ -135,6 +141,6 @@ pub spec fn has_each_survey_of(pool: Pool, other: Pool) -> Bool {
 }
 
 pub proof fn order_and_repeats_are_ignored(parts: [Part], a: Pool, b: Pool) {
-  require has_each_survey_of(a, b) and has_each_survey_of(b, a)
+  require a.since == b.since and has_each_survey_of(a, b) and has_each_survey_of(b, a)
   claim judge(parts, a) == judge(parts, b)
 }

@@ -146,7 +146,7 @@ fn load_pool(files: [cli.File]) -> Pool {
     }
   }
 
-  var pool = Pool()
+  var pool = Pool(none)
   for file in files {
     source = Source { name: file.text(), survey: load(file.path()) }
     pool.add(source) catch e { fail error.other("{file.text()} can't be used: {e}") }

@@ -20,7 +20,7 @@ pub fn render(parts: [Part], judged: [Verdict], pool: Pool) -> Text {
     report.add_interruption_and_faults(edit page, source.survey)
   }
 
-  findings = pool.findings()
+  findings = pool.recent_findings()
   left = assessment.left_to_run(parts, judged, findings)
   thin = left.filter(experiment => assessment.is_thin(experiment, findings))
   if not thin.is_empty() { page.line() }

@@ -8,7 +8,8 @@ import ./survey { Survey }
 // `name` is the survey's file, as the command line spelled it.
 pub data Source { name: Text, survey: Survey }
 
-pub type Pool { pub readonly sources: List<Source> = [] }
+// `sources` includes the old surveys, which are those that started before `since`.
+pub type Pool { pub readonly since: Moment?, pub readonly sources: List<Source> = [] }
   claim every source in @sources { source.survey.faults.is_empty() }
   claim every a in @sources {
     every b in @sources { is_same_storage(a.survey.site, b.survey.site) }
@@ -41,7 +42,7 @@ pub Refusal is Shown {
   }
 }
 
-pub fn Pool.new() -> Pool { Pool {} }
+pub fn Pool.new(since: Moment?) -> Pool { Pool { since } }
 
 pub fn Pool.add(edit self, take source: Source) {
   claim succeeds
@@ -66,5 +67,11 @@ fn refuse_other_storage(own: Site, first: Site) {
   if own.kernel != first.kernel { fail Refusal.differs(:kernel, own.kernel, first.kernel) }
 }
 
+pub fn Pool.is_old(self, source: Source) -> Bool {
+  @since is some(since) and source.survey.started < since
+}
+
 // Findings are set side by side and never merged, so that no counts are added across surveys.
-pub fn Pool.findings(self) -> List<Finding> { @sources.flat_map(source => source.survey.findings) }
+pub fn Pool.recent_findings(self) -> List<Finding> {
+  @sources.flat_map(source => if @is_old(source) { [] } else { source.survey.findings })
+}

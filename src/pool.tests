@@ -26,5 +26,6 @@ test "surveys may differ in all else, and each keeps its own findings" {
   var rerun = Survey { ..clean_survey(), started: Clock.now(), effort: 10, was_interrupted: true }
   rerun.site.cpus = 1
   rerun.findings.truncate(2)
-  expect pool_of([clean_survey(), rerun]).findings() == clean_survey().findings + rerun.findings
+  expect pool_of([clean_survey(), rerun]).recent_findings()
+    == clean_survey().findings + rerun.findings
 }

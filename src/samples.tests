@@ -16,8 +16,8 @@ pub fn clean_survey() -> Survey {
 }
 
 // The surveys are named 0.json, 1.json and so on.
-pub fn pool_of(surveys: [Survey]) -> Pool {
-  var pool = Pool()
+pub fn pool_of(surveys: [Survey], since: Moment? = none) -> Pool {
+  var pool = Pool(since)
   for index, survey in surveys { pool.add(Source { name: "{index}.json", survey }) }
   pool
 }
