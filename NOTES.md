@@ -86,4 +86,4 @@
 - A `--since` timestamp follows RFC 3339's grammar. So `t` and `z` may be lowercase, but a space for the
   `T`, or an offset such as `+01` or `+0100`, is refused. So is a time outside the years 0 to 9999 in UTC,
   which a Started line can't show. A leap second is read as the second after it.
-- If `--since` is given twice, the last one counts.
+- If `--since` is given twice, the last one counts, and both have to be valid.

@@ -10,6 +10,7 @@ import tasks
 import ./assessment
 import ./catalog { Experiment }
 import ./comparison
+import ./cutoff { Cutoff }
 import ./demonstration
 import ./faults { Fault }
 import ./plan_report
@@ -52,10 +53,11 @@ type Action =
   | survey(folder: cli.File, SurveyOptions)  // run the experiments in a folder, and report
   | show(survey: cli.File)                   // print the report of a saved survey
   | compare(a: cli.File, b: cli.File)        // show how two saved surveys differ
-  | check(plan: cli.File, survey: Surveys)   // judge a plan on one or more saved surveys
-  | demo(folder: cli.File)                   // inject each fault in turn, and show that it's caught
-  | clean(folder: cli.File)                  // remove what interrupted surveys left in a folder
-  | worker(folder: cli.File)                 // (internal) act as one of a survey's processes
+  // judge a plan on one or more saved surveys
+  | check(plan: cli.File, survey: Surveys, CheckOptions)
+  | demo(folder: cli.File)    // inject each fault in turn, and show that it's caught
+  | clean(folder: cli.File)   // remove what interrupted surveys left in a folder
+  | worker(folder: cli.File)  // (internal) act as one of a survey's processes
 
 type Surveys = List<cli.File> where it.size > 0
 
@@ -66,8 +68,14 @@ data SurveyOptions {
   fault: List<Fault>,      // inject this fault, to demonstrate a failure
 }
 
+// The last --since counts. It's a list so that a bad one before that is refused too.
+data CheckOptions {
+  since: List<Cutoff>,  // set aside surveys that started before TIME, except for their violations
+}
+
 Action is cli.Cli
 SurveyOptions is cli.Cli { only as "--only EXPERIMENT", fault as "--fault FAULT" }
+CheckOptions is cli.Cli { since as "--since TIME" }
 
 // Runs `work` in a new workspace. Returns false if the workspace couldn't be removed afterward.
 fn in_workspace(parent: io.Folder, work: fn(Workspace)) -> Bool {
@@ -137,7 +145,7 @@ fn load_plan(path: Path) -> List<Part> {
   }
 }
 
-fn load_pool(files: [cli.File]) -> Pool {
+fn load_pool(files: [cli.File], since: Moment?) -> Pool {
   // No survey that she gave is left out.
   claim if succeeds { result.sources.size == files.size }
   claim if succeeds {
@@ -146,7 +154,7 @@ fn load_pool(files: [cli.File]) -> Pool {
     }
   }
 
-  var pool = Pool(none)
+  var pool = Pool(since)
   for file in files {
     source = Source { name: file.text(), survey: load(file.path()) }
     pool.add(source) catch e { fail error.other("{file.text()} can't be used: {e}") }
@@ -155,7 +163,7 @@ fn load_pool(files: [cli.File]) -> Pool {
   pool
 }
 
-fn check_plan(plan: Path, surveys: [cli.File]) -> u8 {
+fn check_plan(plan: Path, surveys: [cli.File], since: Moment?) -> u8 {
   claim never uses files except [files.read]
   claim if succeeds and result == 0 {
     every load_plan returned parts {
@@ -164,7 +172,7 @@ fn check_plan(plan: Path, surveys: [cli.File]) -> u8 {
   }
 
   parts = load_plan(plan)
-  pool = load_pool(surveys)
+  pool = load_pool(surveys, since)
   judged = assessment.judge(parts, pool)
   Console.print(plan_report.render(parts, judged, pool).trim_end())
   assessment.exit_code(judged)
@@ -205,7 +213,7 @@ fn run(action: Action) -> u8 {
     :survey(folder, options) => interruptibly(() => run_survey(folder.path(), options))
     :show(file) => show(file.path())
     :compare(a, b) => compare(a.path(), b.path())
-    :check(plan, surveys) => check_plan(plan.path(), surveys)
+    :check(plan, surveys, options) => check_plan(plan.path(), surveys, options.since.last()?.moment)
     :demo(folder) => interruptibly(() => demonstrate(folder.path()))
     :clean(folder) => clean(folder.path())
     :worker(folder) => {

@@ -470,10 +470,12 @@ fn whole_survey(hour: Int) -> Survey {
   survey_at(hour, 1, findings)
 }
 
-fn expect_check(plan: [u8], surveys: [(Str, Survey)], expected: CommandResult) {
+fn expect_check(plan: [u8], surveys: [(Str, Survey)], expected: CommandResult, options: Str = "") {
   scenarios.run(main, autostart: false, files: [("db.plan", plan)], () => {
     for (name, survey) in surveys { scenarios.write_file(name, json.encode(survey)) }
-    expect run_command("check db.plan " + surveys.map(named => named.0).join(" ")) == expected
+    operands = "db.plan " + surveys.map(named => named.0).join(" ")
+    expect run_command("check {options} {operands}") == expected
+    expect run_command("check {operands} {options}") == expected
   })
 }
 
@@ -618,6 +620,118 @@ test "check needs a survey, and files that it can read" with scenarios {
       result = run_command("check {operands}")
       expect (result.exit_code, result.stdout) == (2, "")
       expect result.stderr.contains(why)
+    },
+  )
+}
+
+const small_plan = "log: atomic-append\ncheckpoint: atomic-rename\n"
+const both_races: List<Finding> = [passed(:rename_race, 500), passed(:append_race, 500)]
+
+// Each of these supports the small plan. They started at 09:00 on January 5 and on December 1.
+const january = survey_at(9, 1, both_races + common_three)
+const december = Survey { ..january, started: january.started - 24h * 35 }
+
+const since_supported_report: Str = embed "golden/since_supported.txt"
+
+test "--since marks an old survey, and the plan passes on a recent one" with scenarios {
+  expect_check(
+    small_plan,
+    [("december.json", december), ("january.json", january)],
+    CommandResult { stdout: since_supported_report },
+    options: each("--since 2027-01-05", "--since 2028-01-01 --since=2027-01-05"),
+  )
+}
+
+const since_thin_report: Str = embed "golden/since_thin.txt"
+
+test "an old survey settles nothing, ends no thinness and doesn't raise the effort" with scenarios {
+  recent = survey_at(9, 2, common_three + [passed(:rename_race, 50), passed(:create_race, 19)])
+  var thorough = Survey { ..december, effort: 100 }
+  thorough.findings.push(passed(:create_race, 500))
+  expect_check(
+    small_plan + "lease: exclusive-create\n",
+    [("january.json", recent), ("december.json", thorough)],
+    CommandResult { exit_code: 3, stdout: since_thin_report },
+    options: "--since 2027-01-05",
+  )
+}
+
+const since_boundary_report: Str = embed "golden/since_boundary.txt"
+
+test "a survey that started at TIME counts, and one a microsecond earlier doesn't" with scenarios {
+  var before = Survey { ..january, started: january.started + 250ms, was_interrupted: true }
+  before.site.cpus = 1
+  at = Survey {
+    ..january,
+    started: before.started + 1us,
+    findings: common_three + [passed(:append_race, 500)],
+  }
+
+  expect_check(
+    small_plan,
+    [("before.json", before), ("at.json", at)],
+    CommandResult { exit_code: 3, stdout: since_boundary_report },
+    options: "--since 2027-01-05T10:00:00.250001+01:00",
+  )
+}
+
+const since_all_old_report: Str = embed "golden/since_all_old.txt"
+
+test "if every survey is old, nothing was run" with scenarios {
+  expect_check(
+    small_plan,
+    [("december.json", Survey { ..december, effort: 10 })],
+    CommandResult { exit_code: 3, stdout: since_all_old_report },
+    options: "--since 2027-01-04T23:30:00-05:00",
+  )
+}
+
+const since_refuted_report: Str = embed "golden/since_refuted.txt"
+
+test "a violation refutes and is cited, whether its survey is recent or old" with scenarios {
+  var surveys: List<(Str, Survey)> = [("december.json", december), ("january.json", january)]
+  edit witness = surveys[each(0, 1)]
+  witness.1.findings[0].add_violation(:atomic_rename, "a reader found no file")
+  stdout = since_refuted_report.replace("in january.json", "in {witness.0}")
+  expect_check(
+    small_plan,
+    surveys,
+    CommandResult { exit_code: 1, stdout },
+    options: "--since 2027-01-05T09:00:00.000Z",
+  )
+}
+
+test "an old survey is still refused if it's staged or of other storage" with scenarios {
+  var elsewhere = december
+  elsewhere.site.host = "db2"
+  expect_check(
+    small_plan,
+    [("january.json", january), ("elsewhere.json", elsewhere)],
+    refusal("\"elsewhere.json\" can't be used: its host is db2, but the first survey's is db1"),
+    options: "--since 2027-01-05",
+  )
+  expect_check(
+    small_plan,
+    [("january.json", january), ("staged.json", Survey { ..december, faults: [:no_overlap] })],
+    refusal(
+      "\"staged.json\" can't be used: the fault no-overlap was injected, so it isn't how the storage behaves"
+    ),
+    options: "--since 2027-01-05",
+  )
+}
+
+test "a bad TIME is a mistake in the command line" with scenarios {
+  scenarios.run(
+    main,
+    autostart: false,
+    files: [("plan", small_plan), ("good", saved_survey)],
+    () => {
+      result = run_command(
+        "check plan good --since "
+          + each("2027-02-30", "2027-01-05T09:00:00", "soon --since 2027-01-05", "")
+      )
+      expect (result.exit_code, result.stdout) == (2, "")
+      expect result.stderr.lines()[0].contains("--since")
     },
   )
 }

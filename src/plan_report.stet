@@ -1,4 +1,5 @@
 // Words the check of a plan: the surveys, the verdicts, the reasons and what to run next.
+import time
 import ./assessment
 import ./catalog { Behavior, Experiment, label }
 import ./page { Page }
@@ -18,6 +19,9 @@ pub fn render(parts: [Part], judged: [Verdict], pool: Pool) -> Text {
     page.line(source.name)
     report.add_conditions(edit page, source.survey)
     report.add_interruption_and_faults(edit page, source.survey)
+    if pool.since is some(since) and pool.is_old(source) {
+      page.line("TOO OLD: started before {time.format(since)}")
+    }
   }
 
   findings = pool.recent_findings()
