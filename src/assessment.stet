@@ -144,3 +144,12 @@ pub proof fn order_and_repeats_are_ignored(parts: [Part], a: Pool, b: Pool) {
   require a.since == b.since and has_each_survey_of(a, b) and has_each_survey_of(b, a)
   claim judge(parts, a) == judge(parts, b)
 }
+
+// A part that's supported with --since would be supported too if she threw the old surveys away.
+pub proof fn old_surveys_lend_no_support(parts: [Part], since: Moment, given: Pool, kept: Pool) {
+  require given.since == since and kept.since is none
+  require kept.sources == given.sources.filter(source => source.survey.started >= since)
+  claim every at in 0..parts.size {
+    if judge(parts, given)[at] is :supported { judge(parts, kept)[at] is :supported }
+  }
+}

@@ -146,6 +146,8 @@ fn load_plan(path: Path) -> List<Part> {
 }
 
 fn load_pool(files: [cli.File], since: Moment?) -> Pool {
+  claim if succeeds { result.since == since }
+
   // No survey that she gave is left out.
   claim if succeeds { result.sources.size == files.size }
   claim if succeeds {
@@ -167,7 +169,9 @@ fn check_plan(plan: Path, surveys: [cli.File], since: Moment?) -> u8 {
   claim never uses files except [files.read]
   claim if succeeds and result == 0 {
     every load_plan returned parts {
-      every load_pool returned pool { assessment.is_safe_to_move(parts, pool) }
+      every load_pool returned pool {
+        pool.since == since and assessment.is_safe_to_move(parts, pool)
+      }
     }
   }
 
