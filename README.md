@@ -13,6 +13,7 @@ tens of MB, all in a private scratch folder that it removes afterward.
     surveyor compare before.json after.json
     surveyor show before.json                                 # print a saved report again
     surveyor check db.plan before.json                        # judge a plan on saved surveys
+    surveyor check db.plan before.json --since 2027-01-05     # take no support from older ones
     surveyor demo /tmp/db                                     # stage every fault in turn
     surveyor clean /tmp/db                                    # tidy up after a killed survey
 
@@ -81,6 +82,15 @@ highest effort at which any of them finished. Save that survey, and check again 
 A bad plan is refused with exit code 2. So is a survey with an injected fault, or one whose folder,
 file system, host or kernel differs from the first survey's.
 
+`--since TIME`, before or after the files, sets aside the surveys that started before TIME. That's a
+date such as `2027-01-05`, meaning midnight UTC, or an RFC 3339 timestamp such as
+`2027-01-05T10:00:00+01:00`. A time pasted from a survey's Started line keeps that survey. An old survey
+is still read, may be refused, and is listed as TOO OLD. It settles no experiment, keeps no race from
+being thin and has no say in the next effort.
+
+**A violation in an old survey still refutes a part,** and the report cites that survey. If it was seen
+on a server that you've since replaced, leave that survey off the command line.
+
 ## What it can't show
 
 - **Power loss.** A kill leaves the kernel's cache intact, and a sync may be acknowledged early.
@@ -108,15 +118,18 @@ Proved, with where each proof stops:
 - If a supported strategy depends on a race that saw no violation in under 200 overlaps, that race is
   called thin. That no other is, and that the report names it, are only tested.
 - A part of a plan is refuted exactly when some survey holds a violation of a behavior that it relies
-  on. It's supported exactly when none does, and each of its experiments was settled within one survey.
-  Reordering or repeating surveys changes no verdict.
+  on. It's supported exactly when none does, and each of its experiments was settled within one survey
+  that didn't start before `--since`. Reordering or repeating surveys changes no verdict.
+- A part that's supported with `--since` would be supported with the old surveys thrown away. Reading
+  TIME from the command line, the TOO OLD line, and that old surveys have no say in "not run", thin races
+  or Next, are only tested.
 - `check` exits with 0 only if every part is supported in that sense, on every survey that it read.
   None of those has a fault, and all name one folder, file system, host and kernel. A plan has at least
   one part, and each relies on the common three. Turning the plan's words into parts and behaviors, and
   reading the right files, are only tested. `check` uses files only to read them.
 - If a part that isn't refuted depends on a race that never finished with 200 overlaps, that race is
-  among those left to run, and is called thin if it's settled. The rest of Next, and that the report
-  names them, are only tested.
+  among those left to run, and is called thin if it's settled. Choosing the findings that this looks at,
+  the rest of Next, and that the report names them, are only tested.
 - What each strategy relies on agrees with a second table, of who is harmed when each behavior
   breaks. Both tables are the authors' judgment.
 - An experiment that breaks off is recorded as such, along with any violation that stopped it.
