@@ -128,7 +128,7 @@ Proved, with where each proof stops:
   one part, and each relies on the common three. Turning the plan's words into parts and behaviors, and
   reading the right files, are only tested. `check` uses files only to read them.
 - If a part that isn't refuted depends on a race that never finished with 200 overlaps, that race is
-  among those left to run, and is called thin if it's settled. Choosing the findings that this looks at,
+  among those left to run, and is called thin if it's settled. Gathering its runs from the recent surveys,
   the rest of Next, and that the report names them, are only tested.
 - What each strategy relies on agrees with a second table, of who is harmed when each behavior
   breaks. Both tables are the authors' judgment.
