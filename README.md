@@ -110,52 +110,67 @@ on a server that you've since replaced, leave that survey off the command line.
 
 ## What's proved, and what's tested
 
-Proved, with where each proof stops:
-- A strategy is refuted exactly when the findings hold a violation of a behavior that it relies on.
-  More findings never undo that, and recording a violation never drops an earlier one.
-- A strategy is supported exactly when there's no such violation, and each of its experiments ended
-  without trouble and with 20 overlaps, 5 kills mid-work or one completed probe.
-- If a supported strategy depends on a race that saw no violation in under 200 overlaps, that race is
-  called thin. That no other is, and that the report names it, are only tested.
-- A part of a plan is refuted exactly when some survey holds a violation of a behavior that it relies
-  on. It's supported exactly when none does, and each of its experiments was settled within one survey
-  that didn't start before `--since`. Reordering or repeating surveys changes no verdict.
-- A part that's supported with `--since` would be supported with the old surveys thrown away. Reading
-  TIME from the command line, the TOO OLD line, and that old surveys have no say in "not run", thin races
-  or Next, are only tested.
-- `check` exits with 0 only if every part is supported in that sense, on every survey that it read.
-  None of those has a fault, and all name one folder, file system, host and kernel. A plan has at least
-  one part, and each relies on the common three. Turning the plan's words into parts and behaviors, and
-  reading the right files, are only tested. `check` uses files only to read them.
-- If a part that isn't refuted depends on a race that never finished with 200 overlaps, that race is
-  among those left to run, and is called thin if it's settled. Gathering its runs from the recent surveys,
-  the rest of Next, and that the report names them, are only tested.
+The proofs about verdicts start from what a survey recorded, and end before the report is printed.
+That an experiment notices a violation and records it is only tested, except where this list says
+otherwise. REVIEWS.md has cases where it doesn't.
+
+Proved of strategies:
+- A strategy is refuted exactly when the survey recorded a violation of a behavior that it relies on.
+  More results never undo that, and recording a violation never clears another broken behavior.
+- A strategy is supported exactly when there's no such violation, and each of its experiments ran to
+  its end with at least 20 overlaps, 5 kills mid-work or, for the other kinds, one completed trial.
+- If a supported strategy depends on a race that had under 200 overlaps and saw no violation, that race
+  is called thin. That no other race is called thin is only tested.
 - What each strategy relies on agrees with a second table, of who is harmed when each behavior
-  breaks. Both tables are the authors' judgment.
+  breaks. Both tables are the authors' judgment, as is which experiment tests which behavior.
+
+Proved of `check`:
+- A part is refuted exactly when some survey, however old, recorded a violation of a behavior that it
+  relies on. It's supported exactly when none did, and each of its experiments was settled within one
+  survey that didn't start before `--since`. Reordering or repeating surveys changes no verdict.
+- A part that's supported with `--since` would be supported with the old surveys thrown away. Reading
+  TIME from the command line, and that old surveys have no say in "not run", thin races or the command
+  to run next, are only tested.
+- `check` exits with 0 only if every part is supported, judged on all the surveys that it read together.
+  Reading the right files, and choosing between exit codes 1 and 3, are only tested.
+- None of those surveys has an injected fault, and all name one folder, file system, host and kernel.
+  **That doesn't prove that they're of one storage.** A file system is named only by its type and general
+  flags, as in `nfs (rw,relatime)`. A change of server or disk, or of an option such as `nolock`, goes
+  unnoticed.
+- A plan has at least one part, and each relies on writes-visible, writes-survive-kill and
+  file-sync-accepted. Turning the plan's words into parts and their other behaviors is only tested.
+- If a part that isn't refuted depends on a race that never finished with 200 overlaps, that race is
+  among those to run next, and is called thin if it's settled. Gathering its runs from the surveys, and
+  the rest of that command, are only tested.
+- `check` uses files only to read them.
+
+Proved of experiments:
 - An experiment that breaks off is recorded as such, along with any violation that stopped it.
   Telling which errors are violations, and getting a worker's error to the survey, are only tested.
-- When a round of a saving race is judged, one load that found no file or a torn value is recorded
-  as a violation. Getting that load to the judge, if its racer is lost or the survey is interrupted,
-  is only tested. So are stale reads, shared locks and flawed journals.
-- Each overlap that a race counts takes two turns of its own. Each of those overlapped another
-  process's turn, with one of the pair a change and neither marked as preempted. Timing the turns,
-  noticing preemptions and not counting too few are only tested.
-- A rehearsal's kill counts as mid-work exactly when the last that was noted of the writer is that
-  it began a save. The count that's loaded afterward is accepted only if it's the number of finished
-  saves, or one more if a save was under way. Getting the writer's words noted, checking that a
-  journal has the right records, and telling whether the kill lost a save are only tested.
+- When a round of a race between saves and loads is judged, one load that found no file or a torn value
+  is recorded as a violation. That the load still gets judged if its process is lost, or the survey is
+  interrupted, is only tested. So are stale reads, shared locks and flawed journals.
+- A race counts at most one overlap for every two calls that overlapped, as "How it reasons" defines
+  that. Timing the calls, noticing preemptions and not counting too few are only tested.
+- A rehearsal's kill counts as mid-work exactly when the writer had reported that it began a save, and
+  not that it finished. The number of saves found afterward is accepted only if it's the number that
+  finished, or one more if a save was under way. Collecting the writer's reports, checking that a journal
+  has the right records, and telling whether the kill lost a save are only tested. Nothing is proved
+  about what the files held just before the kill.
 - Replacing by rename writes and syncs before it renames, and syncs the folder afterward. A
   journal's save appends once and then syncs. Which file is synced, and the other recipes, are only
   tested.
 - A save or a load under a lock finishes only if its wait for the lock succeeded. That it gives up
   after 30 s, with the files untouched and no violation, is only tested, on a simulated clock.
+
+Proved of your files:
 - In a scratch folder, a file is removed only under one of a fixed list of names, and only just
   after it was seen to be a regular file with one link. `clean` takes a scratch folder apart only
-  after its check for a running survey has passed. Apart from `--save`, no other code removes or
-  renames.
-- Experiments open and rename only those names there, and get a handle to write an existing file
-  only if it was seen to have one link. Apart from `--save`, no other code opens a file to change
-  it, or writes one by its path.
+  after its check for a running survey has passed.
+- Experiments open and rename only those names there, and can write to an existing file only if it
+  was seen to have one link. A rename doesn't look at what it replaces.
+- Apart from `--save`, no other code removes or renames a file, opens one to change it, or writes one
+  by its path.
 
 Checked at run time:
 - A saved survey is refused if it has more telling trials than trials, or a violation counted 0
@@ -163,13 +178,12 @@ Checked at run time:
 - The runtime denies any file that package.stet doesn't allow.
 
 Only tested:
-- The rest of the experiments: noticing a violation, tracing its cause and getting it into a
-  finding. The judge of races is compared with a plain model, and every fault is run with real
-  processes. A disk that fills holes by itself masks filled-holes, so that one is also run on a fake
-  that doesn't.
+- The rest of the experiments, including tracing a violation to its cause. The judging of races is
+  compared with a plain model, and every fault is run with real processes. A disk that fills holes by
+  itself masks filled-holes, so that one is also run on a fake that doesn't.
 - The exact calls of each rehearsal's save and load, and which of them can count toward an overlap.
-- The wording of reports. That includes that they always call power loss untested, announce any
-  fault, and warn of a busy machine.
+- All that reports print. That includes that they show the right verdicts, always call power loss
+  untested, name the thin races, mark old surveys, announce any fault, and warn of a busy machine.
 - That links aren't followed, that a scratch folder and a running survey are recognized, and that
   other files are unchanged after concurrent surveys, signals, kills and planted links.
 
