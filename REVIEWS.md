@@ -67,3 +67,70 @@ Each was seen, and is either stated in the notes or could fairly be wanted.
   exits with 1. Only LF and CRLF are promised, but this passes where it could be refused.
 - **Deleting the scratch folder during a survey is blamed on the storage.** In 8 of 12 runs of
   journal-race it broke atomic-append, and in 2 of those file-sync-accepted, which refutes everything.
+
+## 2027-01-06, at d0c1945
+
+A second review of the same code, which looked where the first didn't. Tried on the built program, on
+ext4 and tmpfs:
+- Torn and stale reads that only a race's reader meets. The built-in faults also hit the savers.
+- All 91 pairs of faults. Injected errors from creating, renaming, cloning, truncating and long names,
+  a full disk, a rename that does nothing, and an fsync that takes 50 ms.
+- `show` and `compare` on 20 healthy surveys. `--save` with odd targets, and into the surveyed folder.
+- nohup, ignored, blocked and doubled signals, closed standard streams, and a folder that was renamed
+  and replaced during its survey.
+- `clean` on a scratch folder that was copied, is inside another, or has a pipe or a cut file for a marker.
+
+### Bugs, worst first
+
+All three need storage that misbehaves, which was staged by changing what the program's calls return.
+
+**1. A reader that holds the lock finds the file torn, and the strategy is still supported.**
+- Input: `surveyor survey DIR --only flock-update-race --effort 5`, or range-update-race. While it runs,
+  spoil one read by its reader, which is the last of the three workers:
+
+      strace -p READER -P DIR/.surveyor-TOKEN/TOKEN-main -e inject=preadv2:retval=16384:when=20
+
+  It was also tried with a true tear: a small ptrace wrapper gave the reader the first 16 KiB of the
+  current value, followed by the previous count's filler.
+- Right answer: a violation, with that strategy refuted. No process was killed and no save was under
+  way, so only the storage could have torn the value. NOTES.md's rule 6 says "A missing or torn value
+  that a racer saw counts". README.md lists as proved that "one load that found no file or a torn value
+  is recorded as a violation".
+- What it did: printed `no violation` in 18 of 20 runs under strace, and in 40 of 40 with the true tear.
+  replace-race, given the same reads, found a violation in all 30 runs. In a whole survey, a read was
+  torn whenever a save had been written while the reader waited for the lock, which was 318 times.
+  update-under-flock, update-under-range-lock and cache-by-mtime were all supported, with no warning,
+  and `check` exited with 0 for a plan of the first two.
+
+**2. A reader that gets the lock after a save reads the value from before it, and that's no violation.**
+- Input: the same two races. Take a load in which the reader is refused the lock, a saver writes, syncs
+  and unlocks, and the reader then gets the lock. Have its preadv2 of the main file return a whole
+  record, with a right CRC, whose count is one lower than the file's. The ptrace wrapper did that.
+  It's what a cache would do that isn't refreshed when a lock is granted.
+- Right answer: writes-visible is VIOLATED, and so every strategy is refuted. That behavior is "A
+  finished write is seen at once by other processes", and the write was synced and its lock released
+  before the reader even opened the file. SPEC.md says that one observed violation counts.
+- What it did: with `--effort 3` and 476 such reads, printed `flock-update-race: no violation` on 600
+  overlaps. range-update-race did the same with 484. A whole survey with 319 of them supported all but
+  the control, with no warning, and `check` exited with 0 for a plan of both locking strategies.
+
+**3. An exclusive creation that isn't offered is a violation in create-race, but not in other experiments.**
+- Input: `surveyor survey DIR --only replace-race --effort 5`, and on its first worker,
+  `strace -p SAVER -e inject=openat2:error=EOPNOTSUPP:when=1`. That fails the draft's open with O_EXCL.
+- Right answer: exclusive-create is VIOLATED and replace-by-rename is refuted, as when create-race gets
+  the same error. NOTES.md says that a refused call "is a violation, whichever experiment meets it", and
+  names an exclusive creation.
+- What it did: printed "Broke off: create failed: the disk or system doesn't support that (EOPNOTSUPP)",
+  recorded no violation and called the strategy inconclusive. rename-race and deletion recorded none
+  either. This one is minor, since that survey doesn't call the strategy supported.
+
+### For the owner to decide
+
+- **`--save` into a folder that doesn't exist fails only once the survey is over,** though a taken name
+  is refused at once. The report is printed and the exit code is 2, but a typo costs a long survey its
+  evidence for `check` and `compare`.
+- **A rename that fails with EEXIST leaves rename-race inconclusive.** NOTES.md leaves EEXIST off its
+  list of refusals. But storage that never renames over an existing file can't do replace-by-rename at all.
+- **visibility's time grows faster than its effort:** 0.3 s at 100, 3.5 s at 1,000 and 112 s at 10,000.
+- **`--fault ignored-locks --fault stuck-locks` passes flock-race.** The second fault hides the first,
+  though the report says that every request for a lock is granted.
