@@ -1,10 +1,7 @@
 # Notes
 
 ## Open questions
-- **Should a violation in a survey that's too old still refute a part?** `--since` was asked to judge
-  the plan on the other surveys alone, but that would break rules 1 and 9, which weren't lifted. So the
-  violation still counts: its behavior is VIOLATED, not "held" or "not run", the old survey is cited, and
-  the exit code is 1. To be rid of a replaced server's violation, leave its survey off the command line.
+None.
 
 ## Rules that must always hold
 1. One violation refutes every strategy that relies on that behavior, whichever experiment saw it
@@ -22,6 +19,7 @@
    fault injected, and no survey that I gave saw any of it break.
 10. Reordering surveys, or giving one twice, changes no verdict.
 11. With `--since TIME`, no part is supported on the strength of a survey that started before TIME.
+12. A violation in a survey that's too old still refutes.
 
 ## Other rules
 - Ctrl-C, SIGTERM or SIGHUP ends a survey early. It still cleans up, saves and reports what it saw,

@@ -3,6 +3,7 @@
 import sim
 import unix { Process }
 import server/scenarios { CommandResult, read_file, run_command, start_command }
+import ./catalog
 import ./evidence { Finding }
 import ./turns { Outcome, Span, Turn }
 
@@ -698,6 +699,34 @@ test "a violation refutes and is cited, whether its survey is recent or old" wit
     surveys,
     CommandResult { exit_code: 1, stdout },
     options: "--since 2027-01-05T09:00:00.000Z",
+  )
+}
+
+const hard_mount = "nfs (rw,relatime; rw,vers=3,hard,noac)"
+
+fn mounted(file_system: Str, take survey: Survey) -> Survey {
+  survey.site.file_system = file_system
+  survey
+}
+
+fn kill_that_broke(experiment: Experiment, cause: catalog.Behavior, example: Str) -> Finding {
+  var finding = passed(experiment, 8)
+  finding.charge([cause, experiment.tests], example)
+  finding
+}
+
+const since_stale_report: Str = embed "golden/since_stale.txt"
+
+test "an old survey's stale read refutes a part that saves in another way" with scenarios {
+  stale = kill_that_broke(:journal_kill, :writes_visible, "a reader missed a save")
+  expect_check(
+    "index: replace-by-rename\n",
+    [
+      ("december.json", mounted(hard_mount, Survey { ..december, findings: [stale] })),
+      ("january.json", mounted(hard_mount, whole_survey(33))),
+    ],
+    CommandResult { exit_code: 1, stdout: since_stale_report },
+    options: "--since 2027-01-05",
   )
 }
 
