@@ -20,6 +20,7 @@ None.
 10. Reordering surveys, or giving one twice, changes no verdict.
 11. With `--since TIME`, no part is supported on the strength of a survey that started before TIME.
 12. A violation in a survey that's too old still refutes.
+13. `check` never pools surveys that recorded different mount options.
 
 ## Other rules
 - Ctrl-C, SIGTERM or SIGHUP ends a survey early. It still cleans up, saves and reports what it saw,
@@ -74,10 +75,10 @@ None.
   experiment's name, and may repeat a need. A byte-order mark is skipped, and a comment needn't be UTF-8.
 - `check` reports only the first thing that it refuses. Giving no survey is a mistake in the command
   line, which is refused before the plan is read.
-- A file system's mount options are part of it, so `check` refuses surveys with different ones. Their
-  numbers of CPUs may differ.
+- The surveys that `check` pools may differ in their numbers of CPUs.
 - A survey that's given to `check` twice is listed twice, and its violations are cited twice.
-- Two surveys whose file system is "unknown" are of one storage if the folder, host and kernel match.
+- Two surveys whose file system is "unknown" are of one storage if the folder, host and kernel match,
+  whichever builds saved them. Neither recorded any options.
 - A survey is old if it started before `--since`, to the microsecond. It's read, refused and listed like
   any other, and marked TOO OLD. Only its violations count: it settles no experiment, keeps no race from
   being thin, and has no say in Next's effort. Every survey may be old.

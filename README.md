@@ -82,6 +82,12 @@ highest effort at which any of them finished. Save that survey, and check again 
 A bad plan is refused with exit code 2. So is a survey with an injected fault, or one whose folder,
 file system, host or kernel differs from the first survey's.
 
+A file system is recorded as its type, its mount's flags and its own options, as the kernel lists them:
+`nfs (rw,relatime; rw,vers=3,hard,noac)`. Only `user=` and `username=` options and the mount's source are
+left out. `check` refuses any difference in that text. **Surveys from builds that didn't record those
+options,** with no semicolon there, still open and pool with each other, whatever their options were. They
+don't pool with newer ones.
+
 `--since TIME`, before or after the files, sets aside the surveys that started before TIME. That's a
 date such as `2027-01-05`, meaning midnight UTC, or an RFC 3339 timestamp such as
 `2027-01-05T10:00:00+01:00`. A time pasted from a survey's Started line keeps that survey. An old survey
@@ -134,9 +140,8 @@ Proved of `check`:
 - `check` exits with 0 only if every part is supported, judged on all the surveys that it read together.
   Reading the right files, and choosing between exit codes 1 and 3, are only tested.
 - None of those surveys has an injected fault, and all name one folder, file system, host and kernel.
-  **That doesn't prove that they're of one storage.** A file system is named only by its type and general
-  flags, as in `nfs (rw,relatime)`. A change of server or disk, or of an option such as `nolock`, goes
-  unnoticed.
+  **That doesn't prove that they're of one storage.** A change of server or disk goes unnoticed unless
+  the mount's options show it. Recording those options is only tested.
 - A plan has at least one part, and each relies on writes-visible, writes-survive-kill and
   file-sync-accepted. Turning the plan's words into parts and their other behaviors is only tested.
 - If a part that isn't refuted depends on a race that never finished with 200 overlaps, that race is

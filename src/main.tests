@@ -730,6 +730,47 @@ test "an old survey's stale read refutes a part that saves in another way" with 
   )
 }
 
+const lock_plan = "p: update-under-flock\n"
+
+const for_flock: List<Finding> = [passed(:flock_race, 500), passed(:flock_kill, 8)]
+
+const flock_rehearsals: List<Finding> = [
+  passed(:flock_update_race, 500),
+  passed(:flock_update_kill, 8),
+]
+
+const mount_options_report: Str = embed "golden/mount_options.txt"
+
+test "check pools surveys that recorded the same mount options" with scenarios {
+  expect_check(
+    lock_plan,
+    [
+      ("races.json", mounted(hard_mount, survey_at(9, 1, for_flock))),
+      ("rest.json", mounted(hard_mount, survey_at(33, 1, common_three + flock_rehearsals))),
+    ],
+    CommandResult { stdout: mount_options_report },
+  )
+}
+
+test "check refuses other mount options, and an older build's survey beside a new one"
+    with scenarios {
+  (first, second) = each(
+    (hard_mount, "nfs (rw,relatime; rw,vers=3,soft,nolock)"),
+    ("nfs (rw,relatime)", "nfs (rw,relatime; rw)"),
+  )
+
+  expect_check(
+    lock_plan,
+    [
+      ("a.json", mounted(first, survey_at(9, 1, for_flock + common_three + flock_rehearsals))),
+      ("b.json", mounted(second, survey_at(33, 1, [passed(:names, 1)]))),
+    ],
+    refusal(
+      "\"b.json\" can't be used: its file system is \"{second}\", but the first survey's is \"{first}\""
+    ),
+  )
+}
+
 test "an old survey is still refused if it's staged or of other storage" with scenarios {
   var elsewhere = december
   elsewhere.site.host = "db2"

@@ -21,16 +21,25 @@ fn file_system(folder: io.Folder) -> Text? {
   find_mount(mounts.utf8_lossy(), identity.mount)
 }
 
-// Returns the type and options of a mount. It leaves out the source, which may name a user.
+// Returns a mount's type, its flags and the file system's own options. Reports get shared, so it
+// leaves out the options that name a user, and the source, which may.
 fn find_mount(mountinfo: Str, id: Int) -> Text? {
   line = try mountinfo.lines().first_where(candidate => candidate.starts_with("{id} "))
   (mount, rest) = line.cut_text(" - ")
-  kind = try (try rest).split(' ').first()
-  "{kind} ({try mount.split(' ').get(5)})"
+  (kind, source_and_options) = (try rest).cut(' ')
+
+  // The options run to the end of the line, since some file systems leave spaces in them.
+  options = try (try source_and_options).cut(' ').1
+  kept = options.split(',').filter(option => not names_user(option))
+  "{kind} ({try mount.split(' ').get(5)}; {kept.join(",")})"
+}
+
+fn names_user(option: Str) -> Bool {
+  option.starts_with("user=") or option.starts_with("username=")
 }
 
 const sample = "2 1 0:5 / /dev rw - devtmpfs udev rw\n25 1 0:44 / /mnt/a\\040b rw,noatime shared:9 - nfs4 box:/x rw\n"
 
-expect find_mount(sample, 25) == "nfs4 (rw,noatime)"
-expect find_mount(sample, 2) == "devtmpfs (rw)"
+expect find_mount(sample, 25) == "nfs4 (rw,noatime; rw)"
+expect find_mount(sample, 2) == "devtmpfs (rw; rw)"
 expect find_mount(sample, 5) is none

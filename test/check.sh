@@ -18,6 +18,10 @@ echo 'spool: open-file-survives' > given/plan
 surveyor survey 'my db' --only file-sync --only deletion --save given/first.json
 check 3 given/plan given/first.json
 
+# The survey has the real mount's options, as findmnt lists them.
+read -r kind flags options < <(findmnt -n -o FSTYPE,VFS-OPTIONS,FS-OPTIONS -T 'my db' | tail -1)
+grep -qF "$kind ($flags; $options) on " report || { echo "no '$options' in:"; cat report; exit 1; }
+
 # The command under Next runs as it's printed, and settles the rest.
 eval "$(tail -1 report) --save given/next.json"
 surveyor survey 'my db' --only deletion --fault delete-truncates --save given/staged.json
