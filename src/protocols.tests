@@ -1,7 +1,7 @@
 import io
 import system { Disk, FakeDisk, Fs }
 import unix { FakeMachine, FakeProcess, FileControl, FileInfo, Machine }
-import ./bench { with_storage }
+import ./bench { TickingClock, with_storage }
 import ./faults { Fault }
 import ./turns
 import ./workspace { Workspace }
@@ -196,19 +196,6 @@ test "a try for a lock is contested until the release, and held only once it's g
       expect (lost.outcome, calls_in(lost.contested), lost.held) == (:refused, "flock", none)
     })
   }
-}
-
-// A clock that ticks each time that it's read, so that no two times tie.
-shared type TickingClock { ticks: Int = 0 }
-
-TickingClock is Process {
-  fn read_clock(edit self, _which: unix.SystemClock) -> Int {
-    @ticks += 1
-    @ticks
-  }
-
-  forward pid, user, group, identity, groups, is_alive, resource_limit, priority, host_name
-  forward program_name, program_path, system, uname, cpu_count, cpus, resource_usage
 }
 
 // Two processes try to create the lock file, and the second begins `delay` after the first.

@@ -1,6 +1,7 @@
 import system { Disk, FakeDisk, Fs }
 import unix { FakeMachine, FakeProcess, FileControl, FileInfo, Machine, Process }
-import ./bench { with_storage }
+import ./bad_reads { BadRead, Spoil }
+import ./bench { TickingClock, with_storage }
 import ./catalog { Experiment }
 import ./records { Record }
 import ./turns { Outcome }
@@ -186,4 +187,40 @@ test "a lock that an outsider keeps ends a race after 30 s, with no violation" {
 
   expect log == Log { troubles: [Trouble { message: "a lock wasn't granted in 30s" }] }
   expect blamed(:flock_update_race, protocol, log) == []
+}
+
+const updates: List<Protocol> = [:flock_update, :range_update]
+
+// A reader is refused the lock during the second of two saves, and its read is then spoiled.
+fn blamed_after_wait(protocol: Protocol, spoil: Spoil?) -> List<Behavior> {
+  var log = Log {}, finding = Finding { experiment: :flock_update_race }
+  with Process = TickingClock {} {
+    with_storage([], storage => {
+      protocol.prepare(storage)
+      log.turns.push(protocol.save(edit storage, Record { writer: 0, number: 1 }, () => {}))
+      (save, load) = tasks.all(
+        () => {
+          var own = copy storage
+          protocol.save(edit own, Record { writer: 1, number: 1 }, () => { _ = tasks.sleep(50us) })
+        },
+        () => {
+          var own = copy storage
+          _ = tasks.sleep(10us)
+          with Disk = BadRead { spoil } { protocol.load(edit own, 2) }
+        },
+      )
+
+      expect load.whole.start < save.contested.end
+      log.turns.extend([save, load])
+      conclude(:saving(protocol), edit log, edit storage, edit finding)
+    })
+  }
+
+  finding.violations.map(violation => violation.behavior)
+}
+
+test "a reader that waited for the lock has to see the save that it waited for" {
+  protocol = each(updates)
+  expect blamed_after_wait(protocol, none) == []
+  expect blamed_after_wait(protocol, :stale) == [Behavior.writes_visible, protocol.keeps_whole]
 }
