@@ -224,3 +224,61 @@ test "a reader that waited for the lock has to see the save that it waited for" 
   expect blamed_after_wait(protocol, none) == []
   expect blamed_after_wait(protocol, :stale) == [Behavior.writes_visible, protocol.keeps_whole]
 }
+
+// A turn under the lock. Racers 0 and 1 save, and racer 2 loads. One that `has_waited` asked for
+// the lock as the round began.
+type Racer = Int where 0 <= it <= 2
+data Visit { racer: Racer, has_waited: Bool, is_spoiled: Bool }
+type Visits = List<Visit> where it.size <= 6
+
+// Plays a round from a count of 1, and returns what's blamed. A `lost` racer takes its turns with
+// it.
+fn blamed_for_visits(
+  protocol: Protocol,
+  visits: [Visit],
+  spoil: Spoil,
+  lost: Racer?,
+) -> List<Behavior> {
+  var log = Log {}, finding = Finding { experiment: :flock_update_race }
+  with Process = TickingClock {} {
+    with_storage([], storage => {
+      protocol.prepare(storage)
+      log.turns.push(protocol.save(edit storage, Record { writer: 0, number: 1 }, () => {}))
+      for visit in visits {
+        var taken = with Disk = BadRead { spoil: if visit.is_spoiled { spoil } else { none } } {
+          if visit.racer == 2 {
+            protocol.load(edit storage, 2)
+          } else {
+            protocol.save(edit storage, Record { writer: visit.racer, number: 1 }, () => {})
+          }
+        }
+
+        if visit.has_waited { taken.whole.start = 0 }
+        if visit.racer != lost { log.turns.push(taken) }
+      }
+
+      if lost is not none { log.troubles.push(Trouble { message: "lost" }) }
+      conclude(:saving(protocol), edit log, edit storage, edit finding)
+    })
+  }
+
+  finding.violations.map(violation => violation.behavior)
+}
+
+test "under a lock, any read that misses a reported save breaks visibility, and no other does" (
+  visits: Visits,
+) {
+  (protocol, lost): (Protocol, Racer?) = (each(updates), each(none, 1, 2))
+  var count = 1, reported = 1, has_missed = false
+  for visit in visits {
+    seen = if visit.is_spoiled { count - 1 } else { count }
+    if visit.racer != lost and seen < reported { has_missed = true }
+    if visit.racer != 2 {
+      count = seen + 1
+      if visit.racer != lost { reported = count }
+    }
+  }
+
+  expect blamed_for_visits(protocol, visits, :stale, lost)
+    == if has_missed { [Behavior.writes_visible, protocol.keeps_whole] } else { [] }
+}
