@@ -40,6 +40,8 @@ None.
   valid marker, was made under another host name or may be in use. If it holds a stranger's files,
   only the surveyor's own are removed.
 - The folder that's named on the command line may be a link. No link inside it is followed.
+- In the races under a lock, a load must see every save that released the lock before the load got it.
+  So must the load that an update begins with. One miss breaks writes-visible and that rehearsal.
 - A stale read in a round where a lock was shared, or the journal was flawed, is put down to that
   and not to the visibility of writes.
 - A racer that's lost adds just the first missing or torn value of that round to a violation's count.

@@ -57,7 +57,7 @@ pub fn Protocol.prepare(self, storage: Storage) {
 
 // Adds 1 to the count. `record` has the process, and which of its saves this is, from 1. A strategy
 // calls `between` at each point where its work is partly done, so that it can be killed there. An
-// update has to load the count first, so it tells `witness` its outcome as a load does.
+// update has to load the count first, so it tells `witness` what it found as a load does.
 pub fn Protocol.save(
   self,
   edit storage: Storage,
@@ -84,13 +84,10 @@ pub fn Protocol.save(
     :rewrite => truncate_and_rewrite(storage, record, between)
     :flock_update | :range_update => {
       kind = @lock else panic("an update has a lock")
-      return under_lock(
-        edit storage,
-        kind,
-        record.writer,
-        witness,
-        locked => update(edit locked, record.writer, between),
-      )
+      return under_lock(edit storage, kind, record.writer, witness, (locked, count, used_undo) => {
+        update(locked, Record { writer: record.writer, number: count }, used_undo, between)
+        :saved
+      })
     }
   }
 
@@ -157,24 +154,15 @@ fn truncate_and_rewrite(storage: Storage, record: Record, between: fn()) -> Span
   })
 }
 
-fn update(edit storage: Storage, writer: Int, between: fn()) -> Outcome {
-  current = read_count(edit storage, :main)
-
+fn update(storage: Storage, current: Record, used_undo: Bool, between: fn()) {
   // If a kill tore the main file, the undo copy is the only whole value, and mustn't be touched.
-  if current is :saw(number) {
-    write_and_sync(storage, storage.open_to_write(:undo), Record { writer, number }, between)
+  if not used_undo {
+    write_and_sync(storage, storage.open_to_write(:undo), current, between)
     between()
   }
 
-  recovered = or_undo_copy(edit storage, current)
-  :saw(count) = recovered else return recovered
-  write_and_sync(
-    storage,
-    storage.open_to_write(:main),
-    Record { writer, number: count + 1 },
-    between,
-  )
-  :saved
+  next = Record { ..current, number: current.number + 1 }
+  write_and_sync(storage, storage.open_to_write(:main), next, between)
 }
 
 fn read_count(edit storage: Storage, name: Name) -> Outcome {
@@ -204,12 +192,13 @@ pub fn Protocol.find_saves(self, edit storage: Storage) -> List<Int>? {
 
 pub fn saves_up_to(count: Int) -> List<Int> { List.filled_by(count, at => at + 1) }
 
+// Loads the count, and hands it to `work` with whether it came from the undo copy.
 fn under_lock(
   edit storage: Storage,
   kind: LockKind,
   process: Int,
   witness: fn(Outcome),
-  work: fn(edit Storage) -> Outcome fails Trouble,
+  work: fn(Storage, Int, Bool) -> Outcome fails Trouble,
 ) -> Turn {
   // A wait that ran out never passes for a turn that held the lock.
   claim if succeeds { Storage.wait_for_lock returned true }
@@ -221,9 +210,11 @@ fn under_lock(
   }
 
   granted = now()
-  outcome = work(edit storage)
+  main = read_count(edit storage, :main)
+  loaded = or_undo_copy(edit storage, main)
+  witness(loaded)
+  outcome = if loaded is :saw(count) { work(storage, count, main is :damaged) } else { loaded }
   held = Span { start: granted, end: now() }
-  witness(outcome)
   storage.unlock(lock)
   Turn {
     process,
@@ -231,6 +222,7 @@ fn under_lock(
     whole: Span { start, end: now() },
     contested: Span { start, end: held.end },
     held,
+    built_on: if outcome is :saved and loaded is :saw(count) { count } else { none },
   }
 }
 
@@ -246,7 +238,7 @@ pub fn Protocol.load(
   witness: fn(Outcome) = nobody,
 ) -> Turn {
   if @lock is some(kind) {
-    return under_lock(edit storage, kind, process, witness, locked => @read_counter(edit locked))
+    return under_lock(edit storage, kind, process, witness, (_, count, _) => :saw(count))
   }
 
   start = now()

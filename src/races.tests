@@ -58,7 +58,8 @@ test "a rehearsal's failure counts against its cause too" {
 
 test "an update that's lost under a shared lock is the lock's fault" {
   var log = missed_save()
-  for edit one in log.turns { one.held = Span { start: 0, end: 20 } }
+  log.turns.push(turn(1, :saved, 2))
+  for edit one in log.turns { one.held = one.whole }
   expect blamed(:range_update_race, :range_update, log)
     == [Behavior.range_lock_excludes, :range_update_works]
 }

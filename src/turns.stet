@@ -2,7 +2,8 @@
 //
 // The shared file always stands for a counter, which begins at 0 and which each save adds 1 to. So
 // a load has to see at least the saves that ended before it began, and at most those that began
-// before it ended. That one rule covers every strategy.
+// before it ended. That one rule covers every strategy. Under a lock, a turn begins once it has the
+// lock and ends as it lets go, and an update is a load as well as a save.
 
 // In nanoseconds.
 pub data Span { start: Int, end: Int }
@@ -25,10 +26,18 @@ pub data Turn {
   whole: Span,
   contested: Span,           // the part that's under test, such as just the rename of a save
   held: Span? = none,        // from after a lock was granted until before it was released
+  built_on: Int? = none,     // the count that an update loaded, and added 1 to
   ran_freely: Bool = false,  // its process is known not to have been preempted during it
 }
 
 fn Turn.is_change(self) -> Bool { @outcome is :saved | :locked }
+
+// When it could have been using the file. A wait for the lock is no part of that.
+fn Turn.access(self) -> Span { @held else @whole }
+
+fn Turn.count_seen(self) -> Int? {
+  if @outcome is :saw(count) { count } else { @built_on }
+}
 
 // Two loads can't disturb each other, and nor can two turns of one process.
 fn Turn.races(self, other: Turn) -> Bool {
@@ -104,25 +113,36 @@ pub fn symptoms(turns: [Turn], has_every_save: Bool) -> List<Symptom> {
   claim result.has(:missing) == turns.any(turn => turn.outcome is :missing)
   claim result.has(:damaged) == turns.any(turn => turn.outcome is :damaged)
 
-  saves = turns.filter(turn => turn.outcome is :saved)
+  saves = turns.filter(turn => turn.outcome is :saved).sorted_by(save => save.access().end)
   starts = saves.map(save => save.whole.start).sorted()
-  ends = saves.map(save => save.whole.end).sorted()
+  least = least_counts(saves)
   var found = List.filled(count_shared_holds(turns), Symptom.shared_lock)
   for turn in turns {
-    match turn.outcome {
-      :missing => found.push(:missing)
-      :damaged => found.push(:damaged)
-      :saw(count) => if count < ends.partition_point(end => end < turn.whole.start) {
-        found.push(:stale)
-      } else if has_every_save
-          and count > starts.partition_point(start => start <= turn.whole.end) {
-        found.push(:invented)
-      }
-      :saved | :locked | :refused => {}
+    if turn.outcome is :missing { found.push(:missing) }
+    if turn.outcome is :damaged { found.push(:damaged) }
+    count = turn.count_seen() else continue
+    finished = saves.partition_point(save => save.access().end < turn.access().start)
+    if count < least[finished] {
+      found.push(:stale)
+    } else if has_every_save and count > starts.partition_point(start => start <= turn.whole.end) {
+      found.push(:invented)
     }
   }
 
   found
+}
+
+// The least that the count can be after none of these saves, after the first, and so on. What an
+// update loaded also takes in the saves of a racer that was lost.
+fn least_counts(saves: [Turn]) -> List<Int> {
+  var counts: List<Int> = [0], count = 0
+  for save in saves {
+    if save.built_on is some(loaded) { count = max(count, loaded) }
+    count += 1
+    counts.push(count)
+  }
+
+  counts
 }
 
 // Counts the holds that began while an earlier one was still going on.

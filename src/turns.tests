@@ -44,6 +44,13 @@ test "a load during a save may see either count, and no other" {
   expect symptoms(saves + [turn(1, :saw(3), 12, 14)], false) == []
 }
 
+test "under a lock, a load has to see a save that had let go, though it was still unlocking" {
+  save = Turn { ..turn(0, :saved, 0, 30), held: Span { start: 1, end: 10 }, built_on: 0 }
+  granted = each(10, 11)
+  load = Turn { ..turn(1, :saw(0), 2, 20), held: Span { start: granted, end: 19 } }
+  expect symptoms([load, save], true) == if granted == 11 { [Symptom.stale] } else { [] }
+}
+
 // Few times and counts, so that ties are common.
 type Small = Int where 0 <= it <= 6
 type Kind = save | load | miss | tear | lock | refusal
