@@ -283,3 +283,8 @@ test "under a lock, any read that misses a reported save breaks visibility, and 
   expect blamed_for_visits(protocol, visits, :stale, lost)
     == if has_missed { [Behavior.writes_visible, protocol.keeps_whole] } else { [] }
 }
+
+test "a torn or empty read under the lock breaks the rehearsal, though the undo copy is whole" {
+  protocol = each(updates)
+  expect blamed_after_wait(protocol, each(Spoil.torn, :empty)) == [protocol.keeps_whole]
+}
