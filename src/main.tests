@@ -3,8 +3,10 @@
 import sim
 import unix { Process }
 import server/scenarios { CommandResult, read_file, run_command, start_command }
+import ./bad_reads { BadRead, Spoil }
 import ./catalog
 import ./evidence { Finding }
+import ./storage { Trouble }
 import ./turns { Outcome, Span, Turn }
 
 test "clean says what it kept, and why" with scenarios {
@@ -316,8 +318,9 @@ SaverFirst is system.Stdin {
   forward read, open_file, stat_file
 }
 
-// How a racer's round ends. If the survey is interrupted, the racer hangs too.
-type Ending = dies | hangs | is_interrupted
+// How a racer's round ends. If the survey is interrupted, the racer hangs too. One that breaks off
+// does so at the end of its only turn, as when it can't release a lock.
+type Ending = dies | hangs | is_interrupted | breaks_off
 
 // Loses a racer just before it would bring back its turns.
 data LostOutput { ending: Ending }
@@ -326,6 +329,10 @@ LostOutput is Console {
   fn print(self, line: Str) {
     if json.try_decode<worker.Reply>(line) is not some(:raced(_)) { return Console.print(line) }
     if @ending is :dies { tasks.quit(1) }
+    if @ending is :breaks_off {
+      log = worker.Log { troubles: [Trouble { message: "a call failed" }] }
+      Console.print(json.encode(worker.Reply.raced(log)))
+    }
   }
 
   forward line
@@ -376,6 +383,67 @@ test "however its racers are lost, a round has a violation just if one found no 
       expect run_command("clean db").stdout == "Nothing to clean.\n"
     },
   )
+}
+
+// Tells each worker which racer it is, since they're started in order.
+port Roll {
+  next_racer() -> Int
+}
+
+shared type RollCall { started: Int = 0 }
+
+RollCall is Roll {
+  fn next_racer(edit self) -> Int {
+    @started += 1
+    @started - 1
+  }
+}
+
+with Roll = RollCall {}
+
+fn racer_under_lock(spoiled: Int, spoil: Spoil, lost: Int, ending: Ending) -> u8 {
+  racer = Roll.next_racer()
+  with Disk = BadRead { spoil: if racer == spoiled { spoil } else { none } } {
+    if racer == lost { return lost_racer(ending) }
+    with Process = LateClock {}, system.Stdin = SaverFirst {} { main() }
+  }
+}
+
+// Racer 0 saves, so the undo copy is whole. Then racer 1 saves, and racer 2 loads.
+test "only a lost saver excuses a tear under the lock, and nothing excuses a missing file"
+    with scenarios {
+  rehearsal = each("flock-update", "range-update")
+  (spoiled, spoil) = (each(1, 2), each(Spoil.torn, :missing))
+  (lost, ending) = (each(0..3), each(Ending.dies, :hangs, :breaks_off))
+  files: [(Str, [u8])] = [
+    ("db/main", "mine"),
+    ("/proc/thread-self/status", "\nnonvoluntary_ctxt_switches: 0\n"),
+  ]
+
+  sim.set_max_delay(0ms)
+  scenarios.run(
+    main,
+    autostart: false,
+    files: files,
+    other_programs: _ => racer_under_lock(spoiled, spoil, lost, ending),
+    () => {
+      running = start_command("survey db --only {rehearsal}-race")
+      expect running.wait_for_exit(200s) == 0
+      report = running.stdout()
+      expect report.contains("Broke off: ")
+      counts = spoil is :missing or lost == 2
+      expect broken_in(report) == if counts { "{rehearsal}-works" } else { "" }
+      expect report.contains(" 1 time. First, a reader found ") == counts
+    },
+  )
+}
+
+// The behaviors that a report's experiments broke.
+fn broken_in(report: Str) -> Text {
+  report.lines()
+    .filter_map(line => line.strip_prefix("  Broke ")?.words().first())
+    .filter(word => word != "off:")
+    .join(" ")
 }
 
 test "a kill is blamed for emptying a journal, and not for an append that was dropped"

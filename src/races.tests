@@ -288,3 +288,10 @@ test "a torn or empty read under the lock breaks the rehearsal, though the undo 
   protocol = each(updates)
   expect blamed_after_wait(protocol, each(Spoil.torn, :empty)) == [protocol.keeps_whole]
 }
+
+test "under a lock, any tear breaks just the rehearsal, unless a saver was lost" (visits: Visits) {
+  (protocol, lost): (Protocol, Racer?) = (each(updates), each(none, 1, 2))
+  was_reported = visits.any(visit => visit.is_spoiled and visit.racer != lost)
+  expect blamed_for_visits(protocol, visits, each(Spoil.torn, :empty), lost)
+    == if was_reported and lost != 1 { [protocol.keeps_whole] } else { [] }
+}
