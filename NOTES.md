@@ -12,7 +12,8 @@ None.
 4. My files stay untouched: the surveyor changes and removes only what it made, and follows no link
    inside the folder, even when it cleans up after an interrupted survey.
 5. A survey with an injected fault can't be mistaken for a survey of my storage.
-6. A missing or torn value that a racer saw counts, however its round ends.
+6. A missing or torn value that a racer saw counts, however its round ends. The one exception is a tear
+   that the undo copy repairs, in a round where a saver died or broke off.
 7. Interrupting a survey, or losing a racer, never invents a violation.
 8. No race supports a strategy on under 200 overlaps without my being told.
 9. `check` exits with 0 only if all that my plan relies on was put to the test on one storage, with no
@@ -21,6 +22,9 @@ None.
 11. With `--since TIME`, no part is supported on the strength of a survey that started before TIME.
 12. A violation in a survey that's too old still refutes.
 13. `check` never pools surveys that recorded different mount options.
+14. One bad read that the surveyor saw, and the storage caused, refutes every strategy that relies on
+    what broke.
+15. A tear that a kill left, and the undo copy repairs, is never a violation.
 
 ## Other rules
 - Ctrl-C, SIGTERM or SIGHUP ends a survey early. It still cleans up, saves and reports what it saw,
@@ -42,9 +46,12 @@ None.
 - The folder that's named on the command line may be a link. No link inside it is followed.
 - In the races under a lock, a load must see every save that released the lock before the load got it.
   So must the load that an update begins with. One miss breaks writes-visible and that rehearsal.
+- In those races, one torn or empty value that a reader or a saver reads breaks just that rehearsal, even
+  if the undo copy is whole. That copy may be one save behind without being stale. Where rule 6's
+  exception applies, a tear is also excused if its racer was lost before it could read the undo copy.
 - A stale read in a round where a lock was shared, or the journal was flawed, is put down to that
   and not to the visibility of writes.
-- A racer that's lost adds just the first missing or torn value of that round to a violation's count.
+- A racer that's lost adds just one missing or torn value of that round to a violation's count.
 - A torn value that a reader saw counts even if a racer's death tore it, so rule 6 outranks rule 7.
   That can only happen to what the control relies on.
 - A journal is audited even if its round broke off. Only the appends that were reported as finished

@@ -211,9 +211,11 @@ fn under_lock(
 
   granted = now()
   main = read_count(edit storage, :main)
+  used_undo = main is :damaged
+  if used_undo { witness(:torn) }
   loaded = or_undo_copy(edit storage, main)
   witness(loaded)
-  outcome = if loaded is :saw(count) { work(storage, count, main is :damaged) } else { loaded }
+  outcome = if loaded is :saw(count) { work(storage, count, used_undo) } else { loaded }
   held = Span { start: granted, end: now() }
   storage.unlock(lock)
   Turn {
@@ -223,6 +225,7 @@ fn under_lock(
     contested: Span { start, end: held.end },
     held,
     built_on: if outcome is :saved and loaded is :saw(count) { count } else { none },
+    used_undo,
   }
 }
 
@@ -231,6 +234,7 @@ fn entry(record: Record) -> List<u8> {
 }
 
 // Tells `witness` the outcome as soon as it's known, since releasing a lock may still fail or hang.
+// So may reading the undo copy, so it's told :torn before that.
 pub fn Protocol.load(
   self,
   edit storage: Storage,

@@ -37,7 +37,7 @@ test "every load tells its witness what it found" {
     if each(false, true) { storage.remove(:main) }
     var told = List<Outcome>()
     turn = protocol.load(edit storage, 1, outcome => told.push(outcome))
-    expect told == [turn.outcome]
+    expect told == if turn.used_undo { [Outcome.torn, turn.outcome] } else { [turn.outcome] }
   })
 }
 
@@ -56,7 +56,7 @@ test "a torn value is witnessed even if the lock then can't be released" {
       expect protocol.save(edit storage, record, () => {}, outcome => told.push(outcome)) fails
     }
 
-    expect told == [Outcome.damaged]
+    expect told == [Outcome.torn, :damaged]
   })
 }
 

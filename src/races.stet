@@ -7,9 +7,9 @@ import ./evidence { Finding }
 import ./protocols { Protocol }
 import ./records
 import ./storage { LockKind, Storage, Trouble }
-import ./turns { Span, Symptom, Turn }
+import ./turns { Outcome, Span, Symptom, Turn }
 import ./verdicts
-import ./worker { Log, Role }
+import ./worker { Log, Reply, Role }
 
 const racers = 3
 const min_rounds = 5
@@ -115,7 +115,7 @@ fn gather(race: Race, edit workers: [Worker], length: Duration, in_turn: Bool) -
     var racing = List<Int>()
     for process in first..first + batch {
       workers[process].send(:race(race.role(process), process, span)) catch trouble {
-        all.troubles.push(trouble)
+        add_log(edit all, Log { troubles: [trouble] }, race.role(process))
         continue
       }
 
@@ -123,28 +123,45 @@ fn gather(race: Race, edit workers: [Worker], length: Duration, in_turn: Bool) -
     }
 
     for process in racing {
-      log = await_log(edit workers[process], process)
-      all.turns.extend(log.turns)
-      all.troubles.extend(log.troubles)
+      add_log(edit all, await_log(edit workers[process], process), race.role(process))
     }
   }
 
   all
 }
 
-// If the racer is lost, its log is just what it had witnessed, as a turn that takes no time.
+fn add_log(edit all: Log, log: Log, role: Role) {
+  all.turns.extend(log.turns)
+  all.troubles.extend(log.troubles)
+  if role is :save(_) and not log.troubles.is_empty() { all.has_every_save = false }
+}
+
+// A racer that's lost brings back no turns, and one that breaks off lacks its last. So its log
+// gains the first bad read that it had witnessed, if no turn shows that.
 fn await_log(edit worker: Worker, process: Int) -> Log {
-  untimed = Span { start: 0, end: 0 }
-  var witnessed = List<Turn>()
+  var witnessed: Outcome? = none
   loop {
-    reply = worker.receive() catch trouble { return Log { turns: witnessed, troubles: [trouble] } }
+    reply: Reply = worker.receive() catch trouble { :raced(Log { troubles: [trouble] }) }
     match take reply {
-      :witnessed(outcome) =>
-        witnessed.push(Turn { process, outcome, whole: untimed, contested: untimed })
-      :raced(log) => return log
+      // A tear may yet be excused, so it gives way to a read that can't be.
+      :witnessed(outcome) => if witnessed is none | some(:torn) { witnessed = outcome }
+      :raced(brought) => {
+        var log = brought
+        if witnessed is some(outcome) and not log.turns.any(turn => turn.found(outcome)) {
+          log.turns.push(untimed(process, outcome))
+        }
+
+        return log
+      }
       else => panic("a race is answered with a log")
     }
   }
+}
+
+// Stands for a turn of which only the outcome is known.
+fn untimed(process: Int, outcome: Outcome) -> Turn {
+  instant = Span { start: 0, end: 0 }
+  Turn { process, outcome, whole: instant, contested: instant }
 }
 
 fn note_time(turns: [Turn], edit finding: Finding) {
@@ -164,7 +181,7 @@ fn inspect(
   edit storage: Storage,
   edit turns: List<Turn>,
 ) -> List<records.Flaw> {
-  if is_finished { turns.push(protocol.load(edit storage, racers)) }
+  if is_finished { load_last(protocol, edit storage, edit turns) }
   if not protocol.is_log { return [] }
   contents = storage.read_named(:main) else fail Trouble { message: "the journal disappeared" }
   appended = List.filled_by(protocol.savers, process => {
@@ -172,6 +189,19 @@ fn inspect(
   })
 
   records.scan(contents).flaws(appended, has_every_append: is_finished)
+}
+
+// Like a racer's load, this counts a bad read even if it then fails.
+fn load_last(protocol: Protocol, edit storage: Storage, edit turns: List<Turn>) {
+  var witnessed: Outcome? = none
+  turn = protocol.load(edit storage, racers, outcome => {
+    if outcome.is_bad_read() { witnessed = outcome }
+  }) catch trouble {
+    if witnessed is some(outcome) { turns.push(untimed(racers, outcome)) }
+    fail trouble
+  }
+
+  turns.push(turn)
 }
 
 fn judge(race: Race, log: Log, flaws: [records.Flaw], edit finding: Finding) {
@@ -189,13 +219,20 @@ fn judge(race: Race, log: Log, flaws: [records.Flaw], edit finding: Finding) {
       and if protocol.rehearses is some(whole) { finding.saw_broken(whole) }
   }
 
+  // So is a tear under a lock, whatever the undo copy held, unless a saver could have left it.
+  claim if race is :saving(protocol)
+      and log.has_every_save
+      and log.turns.any(turn => turn.outcome is :torn or turn.used_undo) {
+    if protocol.rehearses is some(whole) { finding.saw_broken(whole) }
+  }
+
   // If what stopped a racer was itself a violation, such as a refused lock, that's recorded.
   claim every trouble in log.troubles {
     if trouble.violates is some(behavior) { finding.saw_broken(behavior) }
   }
 
   finding.add_trials(log.turns.size, turns.count_meetings(log.turns))
-  found = turns.symptoms(log.turns, has_every_save: log.troubles.is_empty())
+  found = turns.symptoms(log.turns, log.has_every_save)
   rehearsed = if race is :saving(protocol) { protocol.rehearses } else { none }
   for flaw in flaws {
     finding.charge([:atomic_append, rehearsed], flaw.description, flaw.count)

@@ -152,7 +152,10 @@ test "however a round ends, the journal is blamed just if it lost an append that
   unreported = Record { writer: 1, number: numbers[1] + 1 }.encode(64)
   if ending is :fails_halfway { contents.extend(unreported[..32]) }
   if ending is :fails_to_sync { contents.extend(unreported) }
-  if ending is not :finishes { log.troubles.push(Trouble { message: ending.name }) }
+  if ending is not :finishes {
+    add_log(edit log, Log { troubles: [Trouble { message: ending.name }] }, :save(:journal))
+  }
+
   with_storage([], storage => {
     _ = storage.create(:main, contents)
     conclude(:saving(:journal), edit log, edit storage, edit finding)
@@ -258,7 +261,14 @@ fn blamed_for_visits(
         if visit.racer != lost { log.turns.push(taken) }
       }
 
-      if lost is not none { log.troubles.push(Trouble { message: "lost" }) }
+      if lost is some(racer) {
+        add_log(
+          edit log,
+          Log { troubles: [Trouble { message: "lost" }] },
+          Race.saving(protocol).role(racer),
+        )
+      }
+
       conclude(:saving(protocol), edit log, edit storage, edit finding)
     })
   }
@@ -294,4 +304,41 @@ test "under a lock, any tear breaks just the rehearsal, unless a saver was lost"
   was_reported = visits.any(visit => visit.is_spoiled and visit.racer != lost)
   expect blamed_for_visits(protocol, visits, each(Spoil.torn, :empty), lost)
     == if was_reported and lost != 1 { [protocol.keeps_whole] } else { [] }
+}
+
+test "a tear that a lost saver left is a violation just if the undo copy can't repair it" {
+  (protocol, is_undo_torn) = (each(updates), each(false, true))
+  var log = Log { troubles: [Trouble { message: "lost" }], has_every_save: false }
+  with Process = TickingClock {} {
+    with_storage([], storage => {
+      protocol.prepare(storage)
+      log.turns.push(protocol.save(edit storage, Record { writer: 0, number: 1 }, () => {}))
+      _ = protocol.save(edit storage, Record { writer: 1, number: 1 }, () => {})
+      storage.write(storage.open_to_write(:main), 100, "torn")
+      if is_undo_torn { storage.write(storage.open_to_write(:undo), 100, "torn") }
+      log.turns.push(protocol.load(edit storage, 2))
+      log.turns.push(protocol.save(edit storage, Record { writer: 0, number: 2 }, () => {}))
+      log.turns.push(protocol.load(edit storage, 2))
+    })
+  }
+
+  expect blamed(:flock_update_race, protocol, log)
+    == if is_undo_torn { [protocol.keeps_whole] } else { [] }
+}
+
+test "a tear in a round's last load counts, even if the lock then can't be released" {
+  var log = Log {}, finding = Finding { experiment: :flock_update_race }
+  with_storage([], storage => {
+    Protocol.flock_update.prepare(storage)
+    log.turns.push(
+      Protocol.flock_update.save(edit storage, Record { writer: 0, number: 1 }, () => {})
+    )
+    FileControl.flock.answer_next(:done)
+    FileControl.flock.answer_next(each(:done, :failed(:other)))
+    with Disk = BadRead { spoil: :torn } {
+      conclude(:saving(:flock_update), edit log, edit storage, edit finding)
+    }
+  })
+
+  expect finding.violations.map(violation => violation.behavior) == [Behavior.flock_update_works]
 }

@@ -16,8 +16,11 @@ pub type Outcome =
   | saw(Int)  // a load found this count
   | missing   // a load found no file
   | damaged   // a load found no whole value
+  | torn      // a load under a lock found none in the main file, and had yet to try the undo copy
   | locked    // a lock was won, and then released
   | refused   // a lock wasn't won
+
+pub fn Outcome.is_bad_read(self) -> Bool { self is :missing | :damaged | :torn }
 
 // One thing that a process did.
 pub data Turn {
@@ -27,6 +30,7 @@ pub data Turn {
   contested: Span,           // the part that's under test, such as just the rename of a save
   held: Span? = none,        // from after a lock was granted until before it was released
   built_on: Int? = none,     // the count that an update loaded, and added 1 to
+  used_undo: Bool = false,   // it found the main file torn or empty, and read the undo copy
   ran_freely: Bool = false,  // its process is known not to have been preempted during it
 }
 
@@ -34,6 +38,10 @@ fn Turn.is_change(self) -> Bool { @outcome is :saved | :locked }
 
 // When it could have been using the file. A wait for the lock is no part of that.
 fn Turn.access(self) -> Span { @held else @whole }
+
+pub fn Turn.found(self, outcome: Outcome) -> Bool {
+  @outcome == outcome or (outcome is :torn and @used_undo)
+}
 
 fn Turn.count_seen(self) -> Int? {
   if @outcome is :saw(count) { count } else { @built_on }
@@ -107,11 +115,14 @@ pub table Symptom | description: Str {
   invented        | "a reader saw a save that hadn't begun"
 }
 
-// Returns a symptom for each time that something went wrong. If a process broke off, pass false for
-// `has_every_save`, since a load may rightly have seen a save that no turn records.
+// Returns a symptom for each time that something went wrong. If a saver died or broke off, pass
+// false for `has_every_save`, since a load may rightly have seen a save that no turn records, or a
+// tear that the undo copy is there to repair.
 pub fn symptoms(turns: [Turn], has_every_save: Bool) -> List<Symptom> {
   claim result.has(:missing) == turns.any(turn => turn.outcome is :missing)
-  claim result.has(:damaged) == turns.any(turn => turn.outcome is :damaged)
+  claim result.has(:damaged) == turns.any(turn => {
+    turn.outcome is :damaged or (has_every_save and (turn.outcome is :torn or turn.used_undo))
+  })
 
   saves = turns.filter(turn => turn.outcome is :saved).sorted_by(save => save.access().end)
   starts = saves.map(save => save.whole.start).sorted()
@@ -119,10 +130,12 @@ pub fn symptoms(turns: [Turn], has_every_save: Bool) -> List<Symptom> {
   var found = List.filled(count_shared_holds(turns), Symptom.shared_lock)
   for turn in turns {
     if turn.outcome is :missing { found.push(:missing) }
-    if turn.outcome is :damaged { found.push(:damaged) }
+    if turn.outcome is :damaged or (has_every_save and turn.found(:torn)) { found.push(:damaged) }
     count = turn.count_seen() else continue
     finished = saves.partition_point(save => save.access().end < turn.access().start)
-    if count < least[finished] {
+
+    // Between updates the undo copy is one save behind, which is no fault of its own.
+    if count < least[finished] - (if turn.used_undo { 1 } else { 0 }) {
       found.push(:stale)
     } else if has_every_save and count > starts.partition_point(start => start <= turn.whole.end) {
       found.push(:invented)
@@ -133,12 +146,13 @@ pub fn symptoms(turns: [Turn], has_every_save: Bool) -> List<Symptom> {
 }
 
 // The least that the count can be after none of these saves, after the first, and so on. What an
-// update loaded also takes in the saves of a racer that was lost.
+// update loaded also takes in the saves of a racer that was lost. One that began from the undo copy
+// may only have made the latest save again.
 fn least_counts(saves: [Turn]) -> List<Int> {
   var counts: List<Int> = [0], count = 0
   for save in saves {
-    if save.built_on is some(loaded) { count = max(count, loaded) }
-    count += 1
+    if not save.used_undo { count += 1 }
+    if save.built_on is some(loaded) { count = max(count, loaded + 1) }
     counts.push(count)
   }
 

@@ -34,7 +34,7 @@ pub type Role = save(Protocol) | load(Protocol) | contend(LockKind)
 pub type Reply =
   | done
   | refused
-  | witnessed(Outcome)  // a racer has found no whole value, for the first time in this round
+  | witnessed(Outcome)  // a racer has had this kind of bad read, for the first time in this round
   | raced(Log)
   | began   // a save has begun
   | saved   // a save has finished
@@ -42,7 +42,12 @@ pub type Reply =
   | trouble(Trouble)
 
 // The turns of a race, including those that came before any trouble.
-pub data Log { turns: List<Turn> = [], troubles: List<Trouble> = [] }
+pub data Log {
+  turns: List<Turn> = [],
+  troubles: List<Trouble> = [],
+  // no saver died or broke off, as the survey notes when it gathers logs
+  has_every_save: Bool = true,
+}
 
 pub Briefing is Json
 pub Order is Json
@@ -132,15 +137,15 @@ fn end_step(edit steps: Int, pause_at: Int?) {
 }
 
 fn race(role: Role, process: Int, span: Span, edit storage: Storage, edit diary: Diary) {
-  var has_told = false
+  var told = List<Outcome>()
   match role {
     :save(protocol) => repeat(span, max_saves(protocol), number => {
       record = Record { writer: process, number }
-      diary.add(protocol.save(edit storage, record, () => {}, seen => witness(seen, edit has_told)))
+      diary.add(protocol.save(edit storage, record, () => {}, seen => witness(seen, edit told)))
       give_way(protocol)
     })
     :load(protocol) => repeat(span, max_turns, number => {
-      diary.add(protocol.load(edit storage, process, seen => witness(seen, edit has_told)))
+      diary.add(protocol.load(edit storage, process, seen => witness(seen, edit told)))
       give_way(protocol)
 
       // Cached loads can be so quick that they'd all be over before one slow save is.
@@ -156,12 +161,12 @@ fn race(role: Role, process: Int, span: Span, edit storage: Storage, edit diary:
   }
 }
 
-// Reports a missing or torn value at once, in case this process never finishes its round. One is
-// enough for a verdict, and more could fill the pipe and stall the race.
-fn witness(outcome: Outcome, edit has_told: Bool) {
-  if not has_told and outcome is :missing | :damaged {
+// Reports a missing or torn value at once, in case this process never finishes its round. One of
+// each kind is enough for a verdict, and more could fill the pipe and stall the race.
+fn witness(outcome: Outcome, edit told: List<Outcome>) {
+  if outcome.is_bad_read() and not told.has(outcome) {
     send(:witnessed(outcome))
-    has_told = true
+    told.push(outcome)
   }
 }
 

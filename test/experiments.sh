@@ -105,6 +105,19 @@ for race in replace-race journal-race flock-update-race range-update-race; do
   reports "$race: no violation"
 done
 
+# A saver that's killed in a race often leaves a tear, with writes this slow. The undo copy repairs it.
+for race in flock-update-race range-update-race; do
+  for _ in $(seq 10); do
+    "$PROGRAM" survey db --only "$race" --fault split-writes --effort 100 > report &
+    until [ -e db/.surveyor-*/*-undo ]; do kill -0 $! || exit 1; done
+    read -r saver _ < "/proc/$!/task/$!/children" || true
+    sleep 0.015
+    kill -KILL "$saver"
+    wait $!
+    reports "$race: inconclusive"
+  done
+done
+
 survey --only rewrite-race
 reports 'truncate-and-rewrite: refuted'
 
