@@ -495,6 +495,39 @@ test "in any rehearsal, a save that was never there counts against that rehearsa
   )
 }
 
+fn spoiled_main(spoil: Spoil, nth: Int) -> u8 {
+  with Disk = BadRead { spoil, nth } { main() }
+}
+
+// Spoils the survey's `nth` read in each trial. The first is its look just before the kill.
+fn expect_kills_to_break(behaviors: Str, rehearsal: Str, spoil: Spoil, nth: Int = 1) {
+  scenarios.run(
+    () => spoiled_main(spoil, nth),
+    autostart: false,
+    files: [("db/main", "mine")],
+    other_programs: _ => main(),
+    () => {
+      // The fault makes simulated saves take time, so that random kills fall inside them.
+      report = run_command("survey db --only {rehearsal}-kill --fault split-writes").stdout
+      expect broken_in(report) == behaviors
+    },
+  )
+}
+
+test "a file that's missing just before a kill counts, as does replace-kill's if it isn't whole"
+    with scenarios {
+  (rehearsal, spoil, behaviors): (Str, Spoil, Str) = each(
+    ("replace", :missing, "atomic-rename replace-works"),
+    ("replace", :empty, "atomic-rename replace-works"),
+    ("replace", :torn, "atomic-rename replace-works"),
+    ("journal", :missing, "atomic-append journal-works"),
+    ("flock-update", :missing, "flock-update-works"),
+    ("range-update", :missing, "range-update-works"),
+  )
+
+  expect_kills_to_break(behaviors, rehearsal, spoil)
+}
+
 const database_plan =
   "# my database\nlog: append-to-journal range-lock-excludes\ncheckpoint: log replace-by-rename\n"
 
