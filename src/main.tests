@@ -528,6 +528,30 @@ test "a file that's missing just before a kill counts, as does replace-kill's if
   expect_kills_to_break(behaviors, rehearsal, spoil)
 }
 
+// A trial looks, loads after the kill and reads its own save back. An update reads once more.
+table Rehearsal | reads: Int | if_not_whole: Str {
+  replace       | 3          | "atomic-rename replace-works"
+  journal       | 3          | "atomic-append journal-works"
+  flock_update  | 4          | "flock-update-works"
+  range_update  | 4          | "range-update-works"
+}
+
+test "whichever read of a kill rehearsal finds no file, it counts as in the race" with scenarios {
+  rehearsal = each(Rehearsal.all)
+  nth = each(1..=rehearsal.reads)
+  expect_kills_to_break(rehearsal.if_not_whole, catalog.label(rehearsal.name), :missing, nth)
+}
+
+test "whichever read of replace-kill finds no whole value, it counts as in the race"
+    with scenarios {
+  expect_kills_to_break(Rehearsal.replace.if_not_whole, "replace", :empty, each(1..=3))
+}
+
+test "a save that's half written at a kill, or when it's looked at, is no violation"
+    with scenarios {
+  expect_kills_to_break("", catalog.label(each(Rehearsal.all).name), :missing, nth: 0)
+}
+
 const database_plan =
   "# my database\nlog: append-to-journal range-lock-excludes\ncheckpoint: log replace-by-rename\n"
 

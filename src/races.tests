@@ -342,3 +342,16 @@ test "a tear in a round's last load counts, even if the lock then can't be relea
 
   expect finding.violations.map(violation => violation.behavior) == [Behavior.flock_update_works]
 }
+
+test "whichever read finds no journal after a round, it counts as a racer's would" {
+  var log = Log {}, finding = Finding { experiment: :journal_race }
+  with_storage([], storage => {
+    Protocol.journal.prepare(storage)
+    with Disk = BadRead { spoil: :missing, nth: each(1, 2) } {
+      conclude(:saving(:journal), edit log, edit storage, edit finding)
+    }
+  })
+
+  expect finding.violations.map(violation => violation.behavior)
+    == [Behavior.atomic_append, :journal_works]
+}
