@@ -60,6 +60,10 @@ None.
   gone afterward, breaks writes-survive-kill. Any other that's missing, before or after, counts
   against just that rehearsal. If the writer is still running, a journal's records count as seen only
   up to its first gap.
+- In that look, a missing file in any rehearsal, or a torn or empty one in replace-kill, counts as it would
+  in that strategy's race. A half-written update or append is no violation, since the look takes no lock.
+- After a kill, a missing file counts as in the race too. So does a torn or empty value that's there for
+  one read and not for the next, even if the undo copy is whole.
 - A kill that leaves no whole value counts against its rehearsal, and not writes-survive-kill, since
   the control does that on healthy storage. So `--only replace-kill --fault kill-loses-writes` refutes
   just the two that rename.

@@ -4,10 +4,10 @@ import tasks
 import ./catalog { Behavior }
 import ./crew { Launcher, Worker }
 import ./evidence { Finding }
-import ./protocols { Protocol, saves_up_to }
+import ./protocols { Protocol, Sighting, saves_up_to }
 import ./records { Record }
 import ./storage { LockKind, Storage, Trouble }
-import ./turns { Outcome }
+import ./turns { Outcome, Symptom }
 import ./worker { Reply }
 
 const kills = 8
@@ -137,10 +137,7 @@ fn kill_and_recover(
       await_reply(:paused, edit workers[0], edit progress)
     }
 
-    if protocol.find_saves(edit storage) is some(saves) {
-      before = Look(saves, progress, is_paused: at_step is not none)
-    }
-
+    before = look(protocol, progress, at_step is not none, edit storage, edit finding)
     for reply in workers[0].kill() { progress.note(reply) }
   })
 
@@ -165,6 +162,31 @@ fn await_random_moment(edit worker: Worker, edit progress: Progress) {
   _ = tasks.sleep((Clock.monotonic() - start) * Random.below(2000) / 1000)
 }
 
+// Reads the files just before a kill, with no lock.
+fn look(
+  protocol: Protocol,
+  progress: Progress,
+  is_paused: Bool,
+  edit storage: Storage,
+  edit finding: Finding,
+) -> Look {
+  seen = protocol.find_saves(edit storage)
+  if seen.outcome is :saw(_) { return Look(seen.saves, progress, is_paused) }
+
+  // A save that's made in place may be half written, but no save takes the file away.
+  if seen.outcome is :missing or protocol.keeps_whole is :atomic_rename {
+    charge_bad_read(protocol, seen.outcome, edit finding)
+  }
+
+  Look {}
+}
+
+// Counts a read that found no whole value as the strategy's race would.
+fn charge_bad_read(protocol: Protocol, outcome: Outcome, edit finding: Finding) {
+  symptom: Symptom = if outcome is :missing { :missing } else { :damaged }
+  finding.charge([protocol.rehearses, protocol.keeps_whole], symptom.description)
+}
+
 // Does what a restarted program would: loads, saves, and loads again.
 fn recover(
   protocol: Protocol,
@@ -184,9 +206,9 @@ fn recover(
     storage.unlock(lock)
   }
 
-  loaded = protocol.load(edit storage, 1).outcome
-  audited = if protocol.is_log { audit_journal(progress, before, edit storage) } else { none }
-  if (audited else harm(protocol, progress, before, loaded)) is some((cause, description)) {
+  loaded = load(protocol, edit storage, edit finding)
+  audited = if protocol.is_log { audit_journal(progress, before, loaded) } else { none }
+  if (audited else harm(protocol, progress, before, loaded.outcome)) is some((cause, description)) {
     return finding.charge([protocol.rehearses, cause], description)
   }
 
@@ -194,11 +216,36 @@ fn recover(
     finding.charge([protocol.rehearses], "a finished save was missing until its writer was killed")
   }
 
-  :saw(count) = loaded else panic("any other outcome is harm")
-  _ = protocol.save(edit storage, Record { writer: 1, number: count + 1 }, () => {})
-  if protocol.load(edit storage, 1).outcome != :saw(count + 1) {
-    finding.charge([protocol.rehearses], "the first save after a kill didn't read back")
+  :saw(count) = loaded.outcome else panic("any other outcome is harm")
+  saving = protocol.save(edit storage, Record { writer: 1, number: count + 1 }, () => {})
+
+  // If the kill had left a tear, both would have found it.
+  if saving.used_undo != loaded.used_undo { charge_bad_read(protocol, :torn, edit finding) }
+
+  reloaded = load(protocol, edit storage, edit finding).outcome
+  if reloaded != :saw(count + 1) {
+    cause: Behavior? = if reloaded.is_bad_read() { protocol.keeps_whole } else { none }
+    finding.charge([protocol.rehearses, cause], "the first save after a kill didn't read back")
   }
+}
+
+// Loads after a kill. A second try tells a read that was torn from a file that is.
+fn load(protocol: Protocol, edit storage: Storage, edit finding: Finding) -> Sighting {
+  first = load_once(protocol, edit storage)
+  if first.outcome is not :damaged { return first }
+  second = load_once(protocol, edit storage) catch trouble {
+    finding.charge([protocol.rehearses], "a load went wrong after a kill, and couldn't be repeated")
+    fail trouble
+  }
+
+  if second.outcome is :saw(_) { charge_bad_read(protocol, first.outcome, edit finding) }
+  second
+}
+
+fn load_once(protocol: Protocol, edit storage: Storage) -> Sighting {
+  if protocol.lock is none { return protocol.find_saves(edit storage) }
+  turn = protocol.load(edit storage, 1)
+  Sighting.of_counter(turn.outcome, turn.used_undo)
 }
 
 // What's wrong with what a kill left, and the behavior at fault if that can be told.
@@ -213,11 +260,11 @@ fn blame_for(missing: [Int], before: Look) -> Harm {
 }
 
 // A journal's count doesn't say which records it has, so one could stand in for another.
-fn audit_journal(progress: Progress, before: Look, edit storage: Storage) -> Harm? {
-  numbers = try Protocol.journal.find_saves(edit storage)
-  missing = progress.missing_from(numbers)
+fn audit_journal(progress: Progress, before: Look, loaded: Sighting) -> Harm? {
+  :saw(count) = loaded.outcome else return none
+  missing = progress.missing_from(loaded.saves)
   if not missing.is_empty() { return blame_for(missing, before) }
-  if numbers == saves_up_to(numbers.size) { return none }
+  if loaded.saves == saves_up_to(count) { return none }
   (:atomic_append, "a kill left records that were repeated or out of order")
 }
 

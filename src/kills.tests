@@ -1,5 +1,6 @@
 import system { Disk, FakeDisk, Fs }
 import unix { FakeMachine, FakeProcess, FileControl, FileInfo, Machine, Process }
+import ./bad_reads { BadRead, Spoil }
 import ./bench { with_storage }
 
 with Fs, Disk, FileInfo, FileControl = FakeDisk.new(),
@@ -110,8 +111,7 @@ test "in any rehearsal, a kill is blamed just if it left fewer saves than were t
   with_storage([], storage => {
     progress = Progress { saved: 3 }
     save_times(there, protocol, edit storage)
-    saves = protocol.find_saves(edit storage) else panic("the value is whole")
-    before = Look(saves, progress, is_paused: each(false, true))
+    before = look(protocol, progress, each(false, true), edit storage, edit finding)
     storage.reset()
     save_times(left, protocol, edit storage)
     recover(protocol, progress, before, edit storage, edit finding)
@@ -137,4 +137,35 @@ test "a record that the next append overwrote, after the look, wasn't lost by th
   })
 
   expect blamed(finding) == [Behavior.journal_works]
+}
+
+test "the control may be empty just before a kill, but not missing" {
+  spoil = each(Spoil.missing, :empty)
+  var finding = Finding { experiment: :rewrite_kill }
+  with_storage([], storage => {
+    save_times(1, :rewrite, edit storage)
+    progress = Progress { saved: 1, is_mid_save: true }
+    with Disk = BadRead { spoil } {
+      _ = look(:rewrite, progress, true, edit storage, edit finding)
+    }
+  })
+
+  expect blamed(finding) == if spoil is :missing { [Behavior.rewrite_works] } else { [] }
+}
+
+test "a tear that only one read finds after a kill isn't the kill's, though the undo copy is whole" {
+  protocol = each(Protocol.flock_update, :range_update)
+  var finding = Finding { experiment: :flock_update_kill }
+  with_storage([], storage => {
+    save_times(2, protocol, edit storage)
+
+    // The kill fell just after the third save had made its undo copy.
+    storage.write(storage.open_to_write(:undo), 0, storage.read_named(:main) else [])
+    progress = Progress { saved: 2, is_mid_save: true }
+    with Disk = BadRead { spoil: :torn, nth: each(1, 2) } {
+      recover(protocol, progress, saw(2), edit storage, edit finding)
+    }
+  })
+
+  expect blamed(finding) == [protocol.keeps_whole]
 }

@@ -173,21 +173,28 @@ fn or_undo_copy(edit storage: Storage, main: Outcome) -> Outcome {
   if main is :damaged { read_count(edit storage, :undo) } else { main }
 }
 
-// Reads any file but a journal, without taking its lock.
-fn Protocol.read_counter(self, edit storage: Storage) -> Outcome {
-  main = read_count(edit storage, :main)
-  if @lock is none { main } else { or_undo_copy(edit storage, main) }
+// What a read of a lone writer's files found, with the numbers of the saves that they held.
+pub data Sighting { outcome: Outcome, saves: List<Int> = [], used_undo: Bool = false }
+
+pub fn Sighting.of_counter(outcome: Outcome, used_undo: Bool) -> Sighting {
+  Sighting {
+    outcome,
+    saves: if outcome is :saw(count) { saves_up_to(count) } else { [] },
+    used_undo,
+  }
 }
 
-// The numbers of a lone writer's saves that the files hold, or none if they hold no whole value. It
-// takes no lock, since that writer may have it.
-pub fn Protocol.find_saves(self, edit storage: Storage) -> List<Int>? {
+// This takes no lock, since the writer may have it.
+pub fn Protocol.find_saves(self, edit storage: Storage) -> Sighting {
   if @is_log {
-    return records.scan(try storage.read_named(:main)).records.map(record => record.number)
+    contents = storage.read_named(:main) else return Sighting { outcome: :missing }
+    saves = records.scan(contents).records.map(record => record.number)
+    return Sighting { outcome: :saw(saves.size), saves }
   }
 
-  :saw(count) = @read_counter(edit storage) else return none
-  saves_up_to(count)
+  main = read_count(edit storage, :main)
+  if @lock is none { return Sighting.of_counter(main, false) }
+  Sighting.of_counter(or_undo_copy(edit storage, main), main is :damaged)
 }
 
 pub fn saves_up_to(count: Int) -> List<Int> { List.filled_by(count, at => at + 1) }

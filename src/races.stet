@@ -183,7 +183,11 @@ fn inspect(
 ) -> List<records.Flaw> {
   if is_finished { load_last(protocol, edit storage, edit turns) }
   if not protocol.is_log { return [] }
-  contents = storage.read_named(:main) else fail Trouble { message: "the journal disappeared" }
+  contents = storage.read_named(:main) else {
+    turns.push(untimed(racers, :missing))
+    fail Trouble { message: "the journal disappeared" }
+  }
+
   appended = List.filled_by(protocol.savers, process => {
     Size(turns.count(turn => turn.process == process and turn.outcome is :saved))
   })
