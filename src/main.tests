@@ -552,6 +552,22 @@ test "a save that's half written at a kill, or when it's looked at, is no violat
   expect_kills_to_break("", catalog.label(each(Rehearsal.all).name), :missing, nth: 0)
 }
 
+test "stale reads in a kill rehearsal refute every strategy" with scenarios {
+  rehearsal = catalog.label(each(Rehearsal.all).name)
+  scenarios.run(
+    main,
+    autostart: false,
+    files: [("db/main", "mine")],
+    other_programs: _ => main(),
+    () => {
+      command = "survey db --only {rehearsal}-kill --fault stale-reads --fault split-writes"
+      report = run_command(command).stdout
+      expect report.count(": refuted\n") == 7
+      expect broken_in(report).contains("writes-visible")
+    },
+  )
+}
+
 const database_plan =
   "# my database\nlog: append-to-journal range-lock-excludes\ncheckpoint: log replace-by-rename\n"
 

@@ -133,6 +133,13 @@ reports 'replace-by-rename: inconclusive'
 survey --only replace-kill --only journal-kill --only flock-update-kill --fault kill-loses-writes
 reports 'VIOLATED +writes-survive-kill +see journal-kill, flock-update-kill'
 reports 'Broke replace-works .* First, a kill left a torn or empty value.'
+for kill in replace-kill journal-kill flock-update-kill range-update-kill; do
+  survey --only "$kill" --fault stale-reads
+  reports "VIOLATED +writes-visible +see $kill"
+  [ "$(grep -c ': refuted$' report)" = 7 ]
+done
+survey --only journal-kill --fault lost-append
+[ "$(grep ': refuted$' report)" = 'append-to-journal: refuted' ]
 survey --only range-update-kill --fault stuck-locks
 reports 'VIOLATED +range-lock-freed +see range-update-kill'
 
