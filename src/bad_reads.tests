@@ -55,10 +55,18 @@ fn spoiled(contents: [u8], spoil: Spoil) -> List<u8> {
   }
 }
 
+const counter_bytes = 32 << 10
+
 // A counter that's at 0, or that's torn already, stays as it is.
 fn without_latest_save(contents: [u8]) -> List<u8> {
+  if contents.size != counter_bytes {
+    var end = 0
+    while contents.slice(end + 1, contents.size)?.find_bytes("SRVY") is some(gap) { end += 1 + gap }
+    return contents[..end]
+  }
+
   if records.decode(contents) is some(record) and record.number > 0 {
-    return Record { ..record, number: record.number - 1 }.encode(records.RecordSize(contents.size))
+    return Record { ..record, number: record.number - 1 }.encode(counter_bytes)
   }
 
   contents

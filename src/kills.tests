@@ -81,10 +81,10 @@ test "a journal passes a kill just if it has each finished save once, before and
   fates: List<Fate>,
   last: LastSave,
 ) {
-  var seen = List<Int>(), contents = List<u8>(), finding = Finding { experiment: :journal_kill }
+  var seen = List<u8>(), contents = List<u8>(), finding = Finding { experiment: :journal_kill }
   for at, fate in fates {
     record = Record { writer: 0, number: at + 1 }.encode(64)
-    if fate is :kept | :doubled | :lost_by_kill { seen.push(at + 1) }
+    if fate is :kept | :doubled | :lost_by_kill { seen.extend(record) }
     if fate is :kept | :doubled | :shown_by_kill { contents.extend(record) }
     if fate is :doubled { contents.extend(record) }
   }
@@ -93,12 +93,16 @@ test "a journal passes a kill just if it has each finished save once, before and
   if last is :half_written { contents.extend(under_way[..32]) }
   if last is :written { contents.extend(under_way) }
   with_storage([], storage => {
-    _ = storage.create(:main, contents)
     progress = Progress { saved: fates.size, is_mid_save: last is not :not_begun }
-    recover(:journal, progress, Look(seen, progress, is_paused: true), edit storage, edit finding)
+    _ = storage.create(:main, seen)
+    before = look(:journal, progress, true, edit storage, edit finding)
+    storage.reset()
+    _ = storage.create(:main, contents)
+    recover(:journal, progress, before, edit storage, edit finding)
   })
 
   expect finding.saw_broken(:writes_survive_kill) == fates.has(:lost_by_kill)
+  expect finding.saw_broken(:writes_visible) == fates.has(:shown_by_kill)
   expect finding.violations.is_empty() == fates.all(fate => fate is :kept)
   expect finding.saw_broken(:journal_works) == not finding.violations.is_empty()
 }

@@ -438,11 +438,12 @@ test "only a lost saver excuses a tear under the lock, and nothing excuses a mis
   )
 }
 
-// The behaviors that a report's experiments broke.
+// The behaviors that a report's experiments broke, in the order of their names.
 fn broken_in(report: Str) -> Text {
   report.lines()
     .filter_map(line => line.strip_prefix("  Broke ")?.words().first())
     .filter(word => word != "off:")
+    .sorted()
     .join(" ")
 }
 
@@ -545,6 +546,13 @@ test "whichever read of a kill rehearsal finds no file, it counts as in the race
 test "whichever read of replace-kill finds no whole value, it counts as in the race"
     with scenarios {
   expect_kills_to_break(Rehearsal.replace.if_not_whole, "replace", :empty, each(1..=3))
+}
+
+test "whichever read of a kill rehearsal is stale, it breaks visibility and blames no kill"
+    with scenarios {
+  rehearsal = each(Rehearsal.all)
+  name = catalog.label(rehearsal.name)
+  expect_kills_to_break("{name}-works writes-visible", name, :stale, each(1..=rehearsal.reads))
 }
 
 test "a save that's half written at a kill, or when it's looked at, is no violation"
