@@ -57,9 +57,11 @@ None.
 - A journal is audited even if its round broke off. Only the appends that were reported as finished
   are then held against it.
 - A rehearsal looks at its files just before each kill. A finished save that was seen then, and is
-  gone afterward, breaks writes-survive-kill. Any other that's missing, before or after, counts
-  against just that rehearsal. If the writer is still running, a journal's records count as seen only
-  up to its first gap.
+  gone afterward, breaks writes-survive-kill. Any other that's never found counts against just that
+  rehearsal. If the writer is still running, a journal's records count as seen only up to its first gap.
+- In a kill rehearsal, a finished save that one read misses and a second read finds breaks writes-visible,
+  as well as that rehearsal. The second read for the look is the load after the kill. A load that falls
+  back on an undo copy that lacks the save has missed it, but a look that does breaks just the rehearsal.
 - In that look, a missing file in any rehearsal, or a torn or empty one in replace-kill, counts as it would
   in that strategy's race. A half-written update or append is no violation, since the look takes no lock.
 - After a kill, a missing file counts as in the race too. So does a torn or empty value that's there for

@@ -76,23 +76,26 @@ fn Progress.note(edit self, reply: Reply) {
   if reply is :began | :saved { @is_mid_save = reply is :began }
 }
 
-// The finished saves that aren't among those that were `found`.
-fn Progress.missing_from(self, found: [Int]) -> List<Int> {
-  Set.of(saves_up_to(@saved)).difference(Set.of(found)).keys()
+// Which of the first `finished` saves aren't among those that were `found`.
+fn missing_from(found: [Int], finished: Int) -> List<Int> {
+  Set.of(saves_up_to(finished)).difference(Set.of(found)).keys()
 }
 
-// What the files held just before a kill. The kill answers only for these saves.
-data Look { saves: List<Int> = [], lacked_finished_save: Bool = false }
+fn share_any(a: [Int], b: [Int]) -> Bool { Set.of(a).has_any(Set.of(b)) }
+
+// What the files held just before a kill, and the finished saves that they seemed to lack. The kill
+// answers only for `saves`.
+data Look { saves: List<Int> = [], missed: List<Int> = [] }
 
 fn Look.new(take saves: List<Int>, progress: Progress, is_paused: Bool) -> Look {
-  lacked_finished_save = not progress.missing_from(saves).is_empty()
-  if is_paused { return Look { saves, lacked_finished_save } }
+  missed = missing_from(saves, progress.saved)
+  if is_paused { return Look { saves, missed } }
 
   // A running writer may append again before the kill lands. Where each append overwrites the last,
   // that loses a record that was just seen, so none is relied on past a gap.
   var intact = 0
   while saves.get(intact) == intact + 1 { intact += 1 }
-  Look { saves: saves[..intact], lacked_finished_save }
+  Look { saves: saves[..intact], missed }
 }
 
 // Kills a writer at each step of its first two saves, and then at random moments, which can also
@@ -171,20 +174,33 @@ fn look(
   edit finding: Finding,
 ) -> Look {
   seen = protocol.find_saves(edit storage)
-  if seen.outcome is :saw(_) { return Look(seen.saves, progress, is_paused) }
+  if seen.outcome is not :saw(_) {
+    // A save that's made in place may be half written, but no save takes the file away.
+    if seen.outcome is :missing or protocol.keeps_whole is :atomic_rename {
+      charge_bad_read(protocol, seen.outcome, edit finding)
+    }
 
-  // A save that's made in place may be half written, but no save takes the file away.
-  if seen.outcome is :missing or protocol.keeps_whole is :atomic_rename {
-    charge_bad_read(protocol, seen.outcome, edit finding)
+    return Look {}
   }
 
-  Look {}
+  var before = Look(seen.saves, progress, is_paused)
+  if not before.missed.is_empty() {
+    finding.charge([protocol.rehearses], "a finished save was missing just before a kill")
+  }
+
+  // A tear that's seen without the lock says nothing about what's visible.
+  if seen.used_undo { before.missed.clear() }
+  before
 }
 
 // Counts a read that found no whole value as the strategy's race would.
 fn charge_bad_read(protocol: Protocol, outcome: Outcome, edit finding: Finding) {
   symptom: Symptom = if outcome is :missing { :missing } else { :damaged }
   finding.charge([protocol.rehearses, protocol.keeps_whole], symptom.description)
+}
+
+fn charge_stale_read(protocol: Protocol, edit finding: Finding) {
+  finding.charge([protocol.rehearses, :writes_visible], Symptom.stale.description)
 }
 
 // Does what a restarted program would: loads, saves, and loads again.
@@ -206,39 +222,58 @@ fn recover(
     storage.unlock(lock)
   }
 
-  loaded = load(protocol, edit storage, edit finding)
+  loaded = load(protocol, progress.saved, edit storage, edit finding)
+  if share_any(before.missed, loaded.saves) {
+    finding.add_violation(
+      :writes_visible,
+      "a finished save was missing until its writer was killed",
+    )
+  }
+
   audited = if protocol.is_log { audit_journal(progress, before, loaded) } else { none }
   if (audited else harm(protocol, progress, before, loaded.outcome)) is some((cause, description)) {
     return finding.charge([protocol.rehearses, cause], description)
   }
 
-  if before.lacked_finished_save {
-    finding.charge([protocol.rehearses], "a finished save was missing until its writer was killed")
-  }
-
   :saw(count) = loaded.outcome else panic("any other outcome is harm")
   saving = protocol.save(edit storage, Record { writer: 1, number: count + 1 }, () => {})
+
+  // An update begins with a read of its own.
+  if saving.built_on is some(seen) and seen < progress.saved {
+    return charge_stale_read(protocol, edit finding)
+  }
 
   // If the kill had left a tear, both would have found it.
   if saving.used_undo != loaded.used_undo { charge_bad_read(protocol, :torn, edit finding) }
 
-  reloaded = load(protocol, edit storage, edit finding).outcome
+  reloaded = load(protocol, count + 1, edit storage, edit finding).outcome
   if reloaded != :saw(count + 1) {
     cause: Behavior? = if reloaded.is_bad_read() { protocol.keeps_whole } else { none }
     finding.charge([protocol.rehearses, cause], "the first save after a kill didn't read back")
   }
 }
 
-// Loads after a kill. A second try tells a read that was torn from a file that is.
-fn load(protocol: Protocol, edit storage: Storage, edit finding: Finding) -> Sighting {
+// Loads after a kill. If the value is torn, or lacks one of the `finished` saves, a second try
+// tells whether the fault lay with that read or with the file.
+fn load(
+  protocol: Protocol,
+  finished: Int,
+  edit storage: Storage,
+  edit finding: Finding,
+) -> Sighting {
   first = load_once(protocol, edit storage)
-  if first.outcome is not :damaged { return first }
+  missed = if first.outcome is :saw(_) { missing_from(first.saves, finished) } else { [] }
+  if first.outcome is not :damaged and missed.is_empty() { return first }
   second = load_once(protocol, edit storage) catch trouble {
     finding.charge([protocol.rehearses], "a load went wrong after a kill, and couldn't be repeated")
     fail trouble
   }
 
-  if second.outcome is :saw(_) { charge_bad_read(protocol, first.outcome, edit finding) }
+  if first.outcome is :damaged and second.outcome is :saw(_) {
+    charge_bad_read(protocol, first.outcome, edit finding)
+  }
+
+  if share_any(missed, second.saves) { charge_stale_read(protocol, edit finding) }
   second
 }
 
@@ -252,7 +287,7 @@ fn load_once(protocol: Protocol, edit storage: Storage) -> Sighting {
 type Harm = (Behavior?, Str)
 
 fn blame_for(missing: [Int], before: Look) -> Harm {
-  if Set.of(missing).has_any(Set.of(before.saves)) {
+  if share_any(missing, before.saves) {
     (:writes_survive_kill, "a finished save was gone after a kill")
   } else {
     (none, "a finished save was missing, and hadn't been seen before the kill")
@@ -262,7 +297,7 @@ fn blame_for(missing: [Int], before: Look) -> Harm {
 // A journal's count doesn't say which records it has, so one could stand in for another.
 fn audit_journal(progress: Progress, before: Look, loaded: Sighting) -> Harm? {
   :saw(count) = loaded.outcome else return none
-  missing = progress.missing_from(loaded.saves)
+  missing = missing_from(loaded.saves, progress.saved)
   if not missing.is_empty() { return blame_for(missing, before) }
   if loaded.saves == saves_up_to(count) { return none }
   (:atomic_append, "a kill left records that were repeated or out of order")
@@ -276,7 +311,7 @@ fn harm(protocol: Protocol, progress: Progress, before: Look, loaded: Outcome) -
 
   match loaded {
     :saw(count) if count < progress.saved =>
-      blame_for(progress.missing_from(saves_up_to(count)), before)
+      blame_for(missing_from(saves_up_to(count), progress.saved), before)
     :saw(count) if count == progress.saved => none
     :saw(count) if progress.is_mid_save and count - 1 == progress.saved => none
     :saw(_) => (none, "a kill left a save that hadn't begun")

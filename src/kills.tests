@@ -8,7 +8,7 @@ with Fs, Disk, FileInfo, FileControl = FakeDisk.new(),
   Machine = FakeMachine.new()
 
 fn blamed(finding: Finding) -> List<Behavior> {
-  finding.violations.map(violation => violation.behavior)
+  finding.violations.map(violation => violation.behavior).sorted_by(behavior => Int(behavior))
 }
 
 fn save_times(count: Int, protocol: Protocol, edit storage: Storage) {
@@ -172,4 +172,32 @@ test "a tear that only one read finds after a kill isn't the kill's, though the 
   })
 
   expect blamed(finding) == [protocol.keeps_whole]
+}
+
+test "a tear that's seen before a kill isn't a stale read, though the undo copy lacks a save" {
+  (protocol, spoil) = (each(Protocol.flock_update, :range_update), each(Spoil.torn, :empty))
+  var finding = Finding { experiment: :flock_update_kill }
+  with_storage([], storage => {
+    save_times(2, protocol, edit storage)
+    progress = Progress { saved: 2 }
+    before = with Disk = BadRead { spoil } {
+      look(protocol, progress, true, edit storage, edit finding)
+    }
+
+    recover(protocol, progress, before, edit storage, edit finding)
+  })
+
+  expect blamed(finding) == [protocol.keeps_whole]
+}
+
+test "a save that's missed after a kill counts even if the second read fails" {
+  var finding = Finding { experiment: :replace_kill }
+  with_storage([], storage => {
+    save_times(1, :replace, edit storage)
+    Disk.read_at.answer_next(:ok(0))
+    Disk.read_at.answer_next(:failed(:other))
+    expect recover(:replace, Progress { saved: 1 }, saw(1), edit storage, edit finding) fails
+  })
+
+  expect blamed(finding) == [Behavior.replace_works]
 }
