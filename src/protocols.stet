@@ -210,6 +210,13 @@ fn under_lock(
   // A wait that ran out never passes for a turn that held the lock.
   claim if succeeds { Storage.wait_for_lock returned true }
 
+  // The undo copy never hides a tear in the main file from the judge.
+  claim if succeeds {
+    every read_count(_, name) returned found {
+      if name is :main { result.used_undo == (found is :damaged) }
+    }
+  }
+
   lock = storage.open_lock(kind)
   start = now()
   if not storage.wait_for_lock(lock, lock_patience) {
