@@ -42,7 +42,8 @@ the strategies that they're built on. truncate-and-rewrite is a control that oug
 
 - **Refuted:** some experiment saw one of its behaviors break, even once. A rehearsal's failure is
   traced to its cause, so a stale read in the journal's rehearsal also refutes replacing by rename.
-  A rehearsal blames a kill for a missing save only if that save was seen just before the kill.
+  A rehearsal blames a kill for a missing save only if that save was seen just before the kill, and two
+  reads miss it afterward. A finished save that one read misses and another finds was a stale read.
 - **Supported:** nothing broke, and every experiment that it depends on ran to its end with at least
   20 overlaps in a race, or 5 kills that landed mid-work.
 - **Inconclusive:** anything else. If a race had too few overlaps, try a higher `--effort`.
@@ -56,6 +57,10 @@ times intersect, at least one of which changes something. Asking for an flock or
 another process holds it is an overlap too. None counts if either process was preempted, since the
 calls may then never have met. Faults change what the file operations really do, and the code that
 judges trials isn't told.
+
+In a race under a lock, a load has to see every save that released the lock before the load got it. One
+torn or empty read there breaks the rehearsal, even if the undo copy is whole. But in a round where a saver
+died or broke off, a tear that the undo copy repairs is no violation.
 
 ## Checking a plan
 
@@ -86,7 +91,7 @@ A file system is recorded as its type, its mount's flags and its own options, as
 `nfs (rw,relatime; rw,vers=3,hard,noac)`. Only `user=` and `username=` options and the mount's source are
 left out. `check` refuses any difference in that text. **Surveys from builds that didn't record those
 options,** with no semicolon there, still open and pool with each other, whatever their options were. They
-don't pool with newer ones.
+don't pool with newer ones, unless both call their file system "unknown" and so record no options at all.
 
 `--since TIME`, before or after the files, sets aside the surveys that started before TIME. That's a
 date such as `2027-01-05`, meaning midnight UTC, or an RFC 3339 timestamp such as
@@ -118,7 +123,7 @@ on a server that you've since replaced, leave that survey off the command line.
 
 The proofs about verdicts start from what a survey recorded, and end before the report is printed.
 That an experiment notices a violation and records it is only tested, except where this list says
-otherwise. REVIEWS.md has cases where it doesn't.
+otherwise. One gap is known: only create-race counts a refused exclusive creation as a violation.
 
 Proved of strategies:
 - A strategy is refuted exactly when the survey recorded a violation of a behavior that it relies on.
@@ -153,15 +158,17 @@ Proved of experiments:
 - An experiment that breaks off is recorded as such, along with any violation that stopped it.
   Telling which errors are violations, and getting a worker's error to the survey, are only tested.
 - When a round of a race between saves and loads is judged, one load that found no file or a torn value
-  is recorded as a violation. That the load still gets judged if its process is lost, or the survey is
-  interrupted, is only tested. So are stale reads, shared locks and flawed journals.
+  is recorded as a violation. A save or a load that finishes under a lock reports a torn main file even
+  if the undo copy is whole. That's recorded as a violation if the round lost no saver. Telling whether it
+  did, and excusing the tear if so, are only tested. So is that a load still gets judged if its process is
+  lost or the survey is interrupted, and so are stale reads, shared locks and flawed journals.
 - A race counts at most one overlap for every two calls that overlapped, as "How it reasons" defines
   that. Timing the calls, noticing preemptions and not counting too few are only tested.
 - A rehearsal's kill counts as mid-work exactly when the writer had reported that it began a save, and
   not that it finished. The number of saves found afterward is accepted only if it's the number that
   finished, or one more if a save was under way. Collecting the writer's reports, checking that a journal
-  has the right records, and telling whether the kill lost a save are only tested. Nothing is proved
-  about what the files held just before the kill.
+  has the right records, and telling whether the kill lost a save are only tested. So is what counts
+  against the look just before the kill, and telling a stale read from a lost save.
 - Replacing by rename writes and syncs before it renames, and syncs the folder afterward. A
   journal's save appends once and then syncs. Which file is synced, and the other recipes, are only
   tested.
@@ -185,7 +192,8 @@ Checked at run time:
 Only tested:
 - The rest of the experiments, including tracing a violation to its cause. The judging of races is
   compared with a plain model, and every fault is run with real processes. A disk that fills holes by
-  itself masks filled-holes, so that one is also run on a fake that doesn't.
+  itself masks filled-holes, so that one is also run on a fake that doesn't. Single missing, empty, torn
+  and stale reads are staged on a fake disk, in the races under a lock and in the kill rehearsals.
 - The exact calls of each rehearsal's save and load, and which of them can count toward an overlap.
 - All that reports print. That includes that they show the right verdicts, always call power loss
   untested, name the thin races, mark old surveys, announce any fault, and warn of a busy machine.
