@@ -338,6 +338,11 @@ LostOutput is Console {
   forward line
 }
 
+const files_for_racers: List<(Str, [u8])> = [
+  ("db/main", "mine"),
+  ("/proc/thread-self/status", "\nnonvoluntary_ctxt_switches: 0\n"),
+]
+
 fn lost_racer(ending: Ending) -> u8 {
   with Process = LateClock {}, system.Stdin = SaverFirst {}, Console = LostOutput { ending } {
     main()
@@ -353,16 +358,12 @@ test "however its racers are lost, a round has a violation just if one found no 
   )
 
   (is_faulty, ending) = (each(false, true), each(Ending.all))
-  files: [(Str, [u8])] = [
-    ("db/main", "mine"),
-    ("/proc/thread-self/status", "\nnonvoluntary_ctxt_switches: 0\n"),
-  ]
 
   sim.set_max_delay(0ms)
   scenarios.run(
     main,
     autostart: false,
-    files: files,
+    files: files_for_racers,
     other_programs: _ => lost_racer(ending),
     () => {
       command = "survey db --only {race} --save a.json"
@@ -415,16 +416,12 @@ test "only a lost saver excuses a tear under the lock, and nothing excuses a mis
   rehearsal = each("flock-update", "range-update")
   (spoiled, spoil) = (each(1, 2), each(Spoil.torn, :missing))
   (lost, ending) = (each(0..3), each(Ending.dies, :hangs, :breaks_off))
-  files: [(Str, [u8])] = [
-    ("db/main", "mine"),
-    ("/proc/thread-self/status", "\nnonvoluntary_ctxt_switches: 0\n"),
-  ]
 
   sim.set_max_delay(0ms)
   scenarios.run(
     main,
     autostart: false,
-    files: files,
+    files: files_for_racers,
     other_programs: _ => racer_under_lock(spoiled, spoil, lost, ending),
     () => {
       running = start_command("survey db --only {rehearsal}-race")

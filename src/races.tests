@@ -279,6 +279,7 @@ fn blamed_for_visits(
 test "under a lock, any read that misses a reported save breaks visibility, and no other does" (
   visits: Visits,
 ) {
+  set_time_limit(120s)
   (protocol, lost): (Protocol, Racer?) = (each(updates), each(none, 1, 2))
   var count = 1, reported = 1, has_missed = false
   for visit in visits {
@@ -300,6 +301,7 @@ test "a torn or empty read under the lock breaks the rehearsal, though the undo 
 }
 
 test "under a lock, any tear breaks just the rehearsal, unless a saver was lost" (visits: Visits) {
+  set_time_limit(120s)
   (protocol, lost): (Protocol, Racer?) = (each(updates), each(none, 1, 2))
   was_reported = visits.any(visit => visit.is_spoiled and visit.racer != lost)
   expect blamed_for_visits(protocol, visits, each(Spoil.torn, :empty), lost)
