@@ -117,6 +117,8 @@ on a server that you've since replaced, leave that survey off the command line.
   if it then dies or hangs, or the survey is interrupted. Its timings come at the end of its round.
   So a violation that shows only in a lost racer's timings, such as a stale read or a shared lock,
   may go unnoticed. Being cut short is never itself a violation.
+- **Whether an older build counted overlaps rightly.** Its saved surveys are trusted with no warning,
+  though it may have counted preempted turns and unraced creations.
 - **Other interfaces.** It doesn't try mmap or O_DIRECT, and its range locks are `F_OFD_SETLK` ones.
 
 ## What's proved, and what's tested

@@ -10,7 +10,7 @@ pub fn standing(behavior: Behavior, pool: Pool) -> Standing {
   claim (result is :violated) == any_saw_broken(behavior, pool)
   claim (result is :held) == (not any_saw_broken(behavior, pool) and was_tested(behavior, pool))
 
-  // A violation counts however old its survey is, by rules 1 and 9 of NOTES.md.
+  // A violation refutes however old its survey is, so only support is limited to recent ones.
   for source in pool.sources {
     if source.survey.findings.any(finding => finding.saw_broken(behavior)) { return :violated }
   }
