@@ -121,11 +121,22 @@ on a server that you've since replaced, leave that survey off the command line.
   though it may have counted preempted turns and unraced creations.
 - **Other interfaces.** It doesn't try mmap or O_DIRECT, and its range locks are `F_OFD_SETLK` ones.
 
+## Known limits
+
+- A refused exclusive creation is a violation only in create-race. In any other experiment it's only
+  inconclusive, and so is a rename that fails with EEXIST.
+- A plan's lines must end with LF or CRLF. With CR alone, a comment hides every later part, and `check`
+  can exit with 0.
+- Deleting the scratch folder during a survey can be blamed on the storage.
+- A survey that's dated in the future passes `--since`.
+- A stale read in a race's journal audit is put down to atomic-append, and not to writes-visible.
+- Reports show mount options such as `addr=` and `domain=`, so look before you share one.
+
 ## What's proved, and what's tested
 
 The proofs about verdicts start from what a survey recorded, and end before the report is printed.
 That an experiment notices a violation and records it is only tested, except where this list says
-otherwise. One gap is known: only create-race counts a refused exclusive creation as a violation.
+otherwise.
 
 Proved of strategies:
 - A strategy is refuted exactly when the survey recorded a violation of a behavior that it relies on.
