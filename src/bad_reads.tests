@@ -1,5 +1,6 @@
 // For tests of storage that answers one read wrongly. Unlike a fault, it can hit a single process.
 import system { At, Disk, FileAccess, OpenFile, OpenMode }
+import ./evidence { Positive }
 import ./records { Record }
 
 // A torn read has half of the current value and half of the one before. A stale one lacks the
@@ -10,7 +11,7 @@ pub type Spoil = missing | empty | torn | stale
 // With no `spoil`, it's healthy.
 pub type BadRead {
   pub spoil: Spoil?,
-  pub nth: Int = 1,
+  pub nth: Positive = 1,
   pub reads: Int = 0,
   pub is_due: Bool = false,
 }

@@ -227,7 +227,7 @@ fn run(action: Action) -> u8 {
   }
 }
 
-fn main() -> u8 {
+pub fn main() -> u8 {
   action = cli.read<Action>("surveyor") catch e { return cli.report(e) }
   run(action) catch e { io.report(2, "surveyor: {e}") }
 }

@@ -1,11 +1,10 @@
-// These tests run the real main on a simulated machine, and its workers too. Races need a clock
-// that moves while processes compute, so the scripts in test/ run those.
 import sim
 import unix { Process }
 import server/scenarios { CommandResult, read_file, run_command, start_command }
 import ./bad_reads { BadRead, Spoil }
 import ./catalog
 import ./evidence { Finding }
+import ./machine { with_db }
 import ./storage { Trouble }
 import ./turns { Outcome, Span, Turn }
 
@@ -24,7 +23,7 @@ test "clean says what it kept, and why" with scenarios {
 }
 
 test "a survey reports, and leaves the folder as it was" with scenarios {
-  scenarios.run(main, autostart: false, files: [("db/main", "mine")], () => {
+  with_db(() => {
     result = run_command("survey db --only names --only file-sync --fault refused-sync")
     expect (result.exit_code, result.stderr) == (0, "")
     expect result.stdout.contains("\nnames: no violation\n")
@@ -37,14 +36,14 @@ test "a survey reports, and leaves the folder as it was" with scenarios {
 }
 
 test "a survey needs a folder that exists, and an effort of at least 1" with scenarios {
-  scenarios.run(main, autostart: false, files: [("db/main", "mine")], () => {
+  with_db(() => {
     result = run_command(each("survey absent", "survey db/main", "survey db --effort 0"))
     expect (result.exit_code, result.stdout) == (2, "")
   })
 }
 
 test "a saved survey shows the same report, faults and all" with scenarios {
-  scenarios.run(main, autostart: false, files: [("db/main", "mine")], () => {
+  with_db(() => {
     first = run_command("survey db --only names --only deletion --fault folded-case --save a.json")
     expect first.stdout.contains("DEMONSTRATION")
     expect run_command("show a.json") == first
@@ -52,7 +51,7 @@ test "a saved survey shows the same report, faults and all" with scenarios {
 }
 
 test "a save never replaces a file, and one that fails still reports" with scenarios {
-  scenarios.run(main, autostart: false, files: [("db/main", "mine")], () => {
+  with_db(() => {
     refused = run_command("survey db --only names --save db/main")
     expect (refused.exit_code, refused.stdout) == (2, "")
     expect read_file("db/main") == "mine"
@@ -95,32 +94,20 @@ test "compare exits with 0 for the same, 1 for a difference and 2 for an error" 
 // A simulated writer takes no time, so it has done all its saves before any random kill. That
 // leaves four kills at its steps, two inside a save and two just after one.
 test "kills that fell between saves don't count, however many there were" with scenarios {
-  scenarios.run(
-    main,
-    autostart: false,
-    files: [("db/main", "mine")],
-    other_programs: _ => main(),
-    () => {
-      report = run_command("survey db --only journal-kill").stdout
-      expect report.contains("\njournal-kill: inconclusive\n")
-      expect report.contains("Trials: 20, kills mid-work: 2, where a clean result needs 5\n")
-    },
-  )
+  with_db(() => {
+    report = run_command("survey db --only journal-kill").stdout
+    expect report.contains("\njournal-kill: inconclusive\n")
+    expect report.contains("Trials: 20, kills mid-work: 2, where a clean result needs 5\n")
+  })
 }
 
 test "killing the holder of a lock that excludes nobody doesn't count" with scenarios {
-  scenarios.run(
-    main,
-    autostart: false,
-    files: [("db/main", "mine")],
-    other_programs: _ => main(),
-    () => {
-      command = "survey db --only {each("flock-kill", "range-lock-kill")}"
-      expect run_command(command).stdout.contains("Trials: 8, kills mid-work: 8\n")
-      expect run_command("{command} --fault ignored-locks").stdout
-        .contains("Trials: 8, kills mid-work: 0\n")
-    },
-  )
+  with_db(() => {
+    command = "survey db --only {each("flock-kill", "range-lock-kill")}"
+    expect run_command(command).stdout.contains("Trials: 8, kills mid-work: 8\n")
+    expect run_command("{command} --fault ignored-locks").stdout
+      .contains("Trials: 8, kills mid-work: 0\n")
+  })
 }
 
 fn broken_worker(hangs: Bool) -> u8 {
@@ -132,87 +119,59 @@ test "a worker that dies, or is silent for 60 s, leaves its experiment inconclus
     with scenarios {
   (experiment, hangs) =
     (each("rename-race", "journal-kill", "flock-kill", "visibility"), each(false, true))
-  scenarios.run(
-    main,
-    autostart: false,
-    files: [("db/main", "mine")],
-    other_programs: _ => broken_worker(hangs),
-    () => {
-      start = Clock.monotonic()
-      result = run_command("survey db --only {experiment}")
-      expect result.exit_code == 0
-      expect result.stdout.contains("\n{experiment}: inconclusive\n")
-      expect result.stdout.contains("Broke off: a worker ")
-      expect (Clock.monotonic() - start).seconds() == if hangs { 60 } else { 0 }
-      expect run_command("clean db").stdout == "Nothing to clean.\n"
-    },
-  )
+  with_db(workers: () => broken_worker(hangs), () => {
+    start = Clock.monotonic()
+    result = run_command("survey db --only {experiment}")
+    expect result.exit_code == 0
+    expect result.stdout.contains("\n{experiment}: inconclusive\n")
+    expect result.stdout.contains("Broke off: a worker ")
+    expect (Clock.monotonic() - start).seconds() == if hangs { 60 } else { 0 }
+    expect run_command("clean db").stdout == "Nothing to clean.\n"
+  })
 }
 
 test "each signal ends a survey that still saves, reports and cleans up" with scenarios {
   (signal, exit_code) = each((unix.SignalKind.hup, 129), (:int, 130), (:term, 143))
-  scenarios.run(
-    main,
-    autostart: false,
-    files: [("db/main", "mine")],
-    other_programs: _ => broken_worker(true),
-    () => {
-      running = start_command("survey db --only visibility --only names --save a.json")
-      expect running.wait_for_exit(1s) is none
-      running.signal(signal)
-      expect running.wait_for_exit(10s) == exit_code
-      report = running.stdout()
-      expect report.contains("\nINTERRUPTED")
-        and report.contains("Broke off: the survey was interrupted.")
-      expect not report.contains("\nnames: ")
-      expect run_command("show a.json").stdout == report
-      expect run_command("clean db").stdout == "Nothing to clean.\n"
-      expect read_file("db/main") == "mine"
-    },
-  )
+  with_db(workers: () => broken_worker(true), () => {
+    running = start_command("survey db --only visibility --only names --save a.json")
+    expect running.wait_for_exit(1s) is none
+    running.signal(signal)
+    expect running.wait_for_exit(10s) == exit_code
+    report = running.stdout()
+    expect report.contains("\nINTERRUPTED")
+      and report.contains("Broke off: the survey was interrupted.")
+    expect not report.contains("\nnames: ")
+    expect run_command("show a.json").stdout == report
+    expect run_command("clean db").stdout == "Nothing to clean.\n"
+    expect read_file("db/main") == "mine"
+  })
 }
 
 test "a demonstration that's interrupted says so" with scenarios {
-  scenarios.run(
-    main,
-    autostart: false,
-    files: [("db/main", "mine")],
-    other_programs: _ => broken_worker(true),
-    () => {
-      running = start_command("demo db")
-      expect running.wait_for_exit(1s) is none
-      running.signal(:int)
-      expect running.wait_for_exit(10s) == 130
-      expect running.stdout().contains("\nINTERRUPTED")
-      expect run_command("clean db").stdout == "Nothing to clean.\n"
-    },
-  )
+  with_db(workers: () => broken_worker(true), () => {
+    running = start_command("demo db")
+    expect running.wait_for_exit(1s) is none
+    running.signal(:int)
+    expect running.wait_for_exit(10s) == 130
+    expect running.stdout().contains("\nINTERRUPTED")
+    expect run_command("clean db").stdout == "Nothing to clean.\n"
+  })
 }
 
 // Says that it has done each order, and does none.
 fn idle_worker() -> u8 {
-  io.each_stdin_line(_ => {
-    Console.print(json.encode(worker.Reply.done))
-    _ = system.Stdout.flush()
-  }) catch _ {
-    return 1
-  }
-
-  0
+  staged_worker(_ => {
+    say(:done)
+    true
+  })
 }
 
 test "a write that never shows is noticed by the old handle and by the new, every time"
     with scenarios {
-  scenarios.run(
-    main,
-    autostart: false,
-    files: [("db/main", "mine")],
-    other_programs: _ => idle_worker(),
-    () => {
-      expect run_command("survey db --only visibility").stdout
-        .contains("Broke writes-visible 200 times.")
-    },
-  )
+  with_db(workers: idle_worker, () => {
+    expect run_command("survey db --only visibility").stdout
+      .contains("Broke writes-visible 200 times.")
+  })
 }
 
 fn say(reply: worker.Reply) {
@@ -248,20 +207,14 @@ fn slow_racer() -> u8 {
 }
 
 test "the round that Ctrl-C falls in is still judged" with scenarios {
-  scenarios.run(
-    main,
-    autostart: false,
-    files: [("db/main", "mine")],
-    other_programs: _ => slow_racer(),
-    () => {
-      running = start_command("survey db --only rename-race")
-      expect running.wait_for_exit(500ms) is none
-      running.signal(:int)
-      expect running.wait_for_exit(1s) == 130
-      expect running.stdout().contains("\nreplace-by-rename: refuted\n")
-      expect running.stdout().contains("Broke off: the survey was interrupted.")
-    },
-  )
+  with_db(workers: slow_racer, () => {
+    running = start_command("survey db --only rename-race")
+    expect running.wait_for_exit(500ms) is none
+    running.signal(:int)
+    expect running.wait_for_exit(1s) == 130
+    expect running.stdout().contains("\nreplace-by-rename: refuted\n")
+    expect running.stdout().contains("Broke off: the survey was interrupted.")
+  })
 }
 
 // Racer 0 takes a second to save, and racer 2 to miss that save. Those in `silent` never answer.
@@ -277,23 +230,17 @@ fn stale_racer(silent: [Int]) -> u8 {
 
 test "an interrupted round is judged from every racer that still answers" with scenarios {
   silent = [0, 1, 2].filter(_ => each(false, true))
-  scenarios.run(
-    main,
-    autostart: false,
-    files: [("db/main", "mine")],
-    other_programs: _ => stale_racer(silent),
-    () => {
-      running = start_command("survey db --only rename-race --save a.json")
-      expect running.wait_for_exit(500ms) is none
-      running.signal(:int)
-      expect running.wait_for_exit(10s) == 130
-      report = running.stdout()
-      expect report.contains("Broke off: the survey was interrupted.")
-      expect report.contains("VIOLATION") == not (silent.has(0) or silent.has(2))
-      expect run_command("show a.json").stdout == report
-      expect run_command("clean db").stdout == "Nothing to clean.\n"
-    },
-  )
+  with_db(workers: () => stale_racer(silent), () => {
+    running = start_command("survey db --only rename-race --save a.json")
+    expect running.wait_for_exit(500ms) is none
+    running.signal(:int)
+    expect running.wait_for_exit(10s) == 130
+    report = running.stdout()
+    expect report.contains("Broke off: the survey was interrupted.")
+    expect report.contains("VIOLATION") == not (silent.has(0) or silent.has(2))
+    expect run_command("show a.json").stdout == report
+    expect run_command("clean db").stdout == "Nothing to clean.\n"
+  })
 }
 
 // By this clock every round is over, so a real racer takes just one turn.
@@ -338,11 +285,6 @@ LostOutput is Console {
   forward line
 }
 
-const files_for_racers: List<(Str, [u8])> = [
-  ("db/main", "mine"),
-  ("/proc/thread-self/status", "\nnonvoluntary_ctxt_switches: 0\n"),
-]
-
 fn lost_racer(ending: Ending) -> u8 {
   with Process = LateClock {}, system.Stdin = SaverFirst {}, Console = LostOutput { ending } {
     main()
@@ -360,30 +302,24 @@ test "however its racers are lost, a round has a violation just if one found no 
   (is_faulty, ending) = (each(false, true), each(Ending.all))
 
   sim.set_max_delay(0ms)
-  scenarios.run(
-    main,
-    autostart: false,
-    files: files_for_racers,
-    other_programs: _ => lost_racer(ending),
-    () => {
-      command = "survey db --only {race} --save a.json"
-      running = start_command(if is_faulty { "{command} --fault {fault}" } else { command })
-      if ending is :is_interrupted {
-        expect running.wait_for_exit(1s) is none
-        running.signal(:int)
-        expect running.wait_for_exit(10s) == 130
-      } else {
-        expect running.wait_for_exit(200s) == 0
-      }
+  with_db(workers: () => lost_racer(ending), () => {
+    command = "survey db --only {race} --save a.json"
+    running = start_command(if is_faulty { "{command} --fault {fault}" } else { command })
+    if ending is :is_interrupted {
+      expect running.wait_for_exit(1s) is none
+      running.signal(:int)
+      expect running.wait_for_exit(10s) == 130
+    } else {
+      expect running.wait_for_exit(200s) == 0
+    }
 
-      report = running.stdout()
-      expect report.contains("Broke off: ")
-      expect report.contains("VIOLATION") == is_faulty
-      expect report.contains(" 2 times. First, a reader found {found}.") == is_faulty
-      expect run_command("show a.json").stdout == report
-      expect run_command("clean db").stdout == "Nothing to clean.\n"
-    },
-  )
+    report = running.stdout()
+    expect report.contains("Broke off: ")
+    expect report.contains("VIOLATION") == is_faulty
+    expect report.contains(" 2 times. First, a reader found {found}.") == is_faulty
+    expect run_command("show a.json").stdout == report
+    expect run_command("clean db").stdout == "Nothing to clean.\n"
+  })
 }
 
 // Tells each worker which racer it is, since they're started in order.
@@ -418,21 +354,15 @@ test "only a lost saver excuses a tear under the lock, and nothing excuses a mis
   (lost, ending) = (each(0..3), each(Ending.dies, :hangs, :breaks_off))
 
   sim.set_max_delay(0ms)
-  scenarios.run(
-    main,
-    autostart: false,
-    files: files_for_racers,
-    other_programs: _ => racer_under_lock(spoiled, spoil, lost, ending),
-    () => {
-      running = start_command("survey db --only {rehearsal}-race")
-      expect running.wait_for_exit(200s) == 0
-      report = running.stdout()
-      expect report.contains("Broke off: ")
-      counts = spoil is :missing or lost == 2
-      expect broken_in(report) == if counts { "{rehearsal}-works" } else { "" }
-      expect report.contains(" 1 time. First, a reader found ") == counts
-    },
-  )
+  with_db(workers: () => racer_under_lock(spoiled, spoil, lost, ending), () => {
+    running = start_command("survey db --only {rehearsal}-race")
+    expect running.wait_for_exit(200s) == 0
+    report = running.stdout()
+    expect report.contains("Broke off: ")
+    counts = spoil is :missing or lost == 2
+    expect broken_in(report) == if counts { "{rehearsal}-works" } else { "" }
+    expect report.contains(" 1 time. First, a reader found ") == counts
+  })
 }
 
 // The behaviors that a report's experiments broke, in the order of their names.
@@ -447,17 +377,11 @@ fn broken_in(report: Str) -> Text {
 test "a kill is blamed for emptying a journal, and not for an append that was dropped"
     with scenarios {
   (fault, refuted) = each(("lost-append", 1), ("kill-loses-writes", 7))
-  scenarios.run(
-    main,
-    autostart: false,
-    files: [("db/main", "mine")],
-    other_programs: _ => main(),
-    () => {
-      report = run_command("survey db --only journal-kill --fault {fault}").stdout
-      expect report.count(": refuted\n") == refuted
-      expect report.contains("\nappend-to-journal: refuted\n")
-    },
-  )
+  with_db(() => {
+    report = run_command("survey db --only journal-kill --fault {fault}").stdout
+    expect report.count(": refuted\n") == refuted
+    expect report.contains("\nappend-to-journal: refuted\n")
+  })
 }
 
 // Makes a writer report two saves for each that it makes, as if the storage dropped one.
@@ -479,18 +403,16 @@ fn boastful_writer() -> u8 {
 test "in any rehearsal, a save that was never there counts against that rehearsal alone"
     with scenarios {
   rehearsal = each("replace", "journal", "flock-update", "range-update", "rewrite")
-  scenarios.run(
-    main,
-    autostart: false,
-    files: [("db/main", "mine")],
-    other_programs: _ => boastful_writer(),
-    () => {
-      // The fault makes simulated saves take time, so that random kills fall inside them.
-      report = run_command("survey db --only {rehearsal}-kill --fault split-writes").stdout
-      broken = report.lines().filter_map(line => line.strip_prefix("  Broke ")?.words().first())
-      expect broken.join(" ") == "{rehearsal}-works"
-    },
-  )
+  with_db(workers: boastful_writer, () => {
+    report = rehearse_kills(rehearsal)
+    expect broken_in(report) == "{rehearsal}-works"
+    expect not report.contains("Broke off: ")
+  })
+}
+
+// The fault makes simulated saves take time, so that random kills fall inside them.
+fn rehearse_kills(rehearsal: Str) -> Text {
+  run_command("survey db --only {rehearsal}-kill --fault split-writes").stdout
 }
 
 fn spoiled_main(spoil: Spoil, nth: Int) -> u8 {
@@ -499,17 +421,9 @@ fn spoiled_main(spoil: Spoil, nth: Int) -> u8 {
 
 // Spoils the survey's `nth` read in each trial. The first is its look just before the kill.
 fn expect_kills_to_break(behaviors: Str, rehearsal: Str, spoil: Spoil, nth: Int = 1) {
-  scenarios.run(
-    () => spoiled_main(spoil, nth),
-    autostart: false,
-    files: [("db/main", "mine")],
-    other_programs: _ => main(),
-    () => {
-      // The fault makes simulated saves take time, so that random kills fall inside them.
-      report = run_command("survey db --only {rehearsal}-kill --fault split-writes").stdout
-      expect broken_in(report) == behaviors
-    },
-  )
+  with_db(command: () => spoiled_main(spoil, nth), () => {
+    expect broken_in(rehearse_kills(rehearsal)) == behaviors
+  })
 }
 
 test "a file that's missing just before a kill counts, as does replace-kill's if it isn't whole"
@@ -554,23 +468,18 @@ test "whichever read of a kill rehearsal is stale, it breaks visibility and blam
 
 test "a save that's half written at a kill, or when it's looked at, is no violation"
     with scenarios {
-  expect_kills_to_break("", catalog.label(each(Rehearsal.all).name), :missing, nth: 0)
+  rehearsal = catalog.label(each(Rehearsal.all).name)
+  with_db(() => { expect broken_in(rehearse_kills(rehearsal)) == "" })
 }
 
 test "stale reads in a kill rehearsal refute every strategy" with scenarios {
   rehearsal = catalog.label(each(Rehearsal.all).name)
-  scenarios.run(
-    main,
-    autostart: false,
-    files: [("db/main", "mine")],
-    other_programs: _ => main(),
-    () => {
-      command = "survey db --only {rehearsal}-kill --fault stale-reads --fault split-writes"
-      report = run_command(command).stdout
-      expect report.count(": refuted\n") == 7
-      expect broken_in(report).contains("writes-visible")
-    },
-  )
+  with_db(() => {
+    command = "survey db --only {rehearsal}-kill --fault stale-reads --fault split-writes"
+    report = run_command(command).stdout
+    expect report.count(": refuted\n") == 7
+    expect broken_in(report).contains("writes-visible")
+  })
 }
 
 const database_plan =
