@@ -21,3 +21,6 @@ pub fn pool_of(surveys: [Survey], since: Moment? = none) -> Pool {
   for index, survey in surveys { pool.add(Source { name: "{index}.json", survey }) }
   pool
 }
+
+// A short survey as it's saved, with a violation, a measurement and trouble.
+pub const saved_survey = `{"site":{"folder":"/db","file_system":"nfs4 (rw)","host":"box","kernel":"6.1","cpus":1},"started":"2027-01-06T09:00:00Z","effort":1,"faults":[],"findings":[{"experiment":"append_race","trials":90,"telling":30,"violations":[{"behavior":"atomic_append","count":1,"example":"torn"}],"measurements":[{"subject":"s","value":"v"}],"trouble":"full"}]}`
