@@ -4,20 +4,12 @@ import server/scenarios { CommandResult, run_command }
 import ./catalog { Experiment }
 import ./evidence { Finding }
 import ./main
-import ./samples { saved_survey }
+import ./samples { passed, saved_survey }
 import ./site
 import ./survey { Effort, Survey }
 
 const database_plan =
   "# my database\nlog: append-to-journal range-lock-excludes\ncheckpoint: log replace-by-rename\n"
-
-fn passed(experiment: Experiment, telling: Size) -> Finding {
-  Finding {
-    experiment,
-    trials: if experiment.method is :race { 4000 + telling } else { telling },
-    telling,
-  }
-}
 
 fn survey_at(hour: Int, effort: Effort, findings: [Finding]) -> Survey {
   Survey {

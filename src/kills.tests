@@ -1,14 +1,16 @@
 import system { Disk, FakeDisk, Fs }
 import unix { FakeMachine, FakeProcess, FileControl, FileInfo, Machine, Process }
 import ./bad_reads { BadRead, Spoil }
-import ./bench { with_storage }
+import ./fixtures { with_storage }
+import ./samples { broken_behaviors, finding_for }
 
 with Fs, Disk, FileInfo, FileControl = FakeDisk.new(),
   Process = FakeProcess.new(),
   Machine = FakeMachine.new()
 
+// In the catalog's order, since it doesn't matter which read showed a fault first.
 fn blamed(finding: Finding) -> List<Behavior> {
-  finding.violations.map(violation => violation.behavior).sorted_by(behavior => Int(behavior))
+  broken_behaviors(finding).sorted_by(behavior => Int(behavior))
 }
 
 fn save_times(count: Int, protocol: Protocol, edit storage: Storage) {
@@ -111,7 +113,7 @@ test "in any rehearsal, a kill is blamed just if it left fewer saves than were t
   protocol = each(Protocol.all.filter(one => one.rehearses is not none))
   there = each(0..=3)
   left = each(0..=there)
-  var finding = Finding { experiment: :replace_kill }
+  var finding = finding_for(protocol, :kill)
   with_storage([], storage => {
     progress = Progress { saved: 3 }
     save_times(there, protocol, edit storage)
@@ -159,7 +161,7 @@ test "the control may be empty just before a kill, but not missing" {
 
 test "a tear that only one read finds after a kill isn't the kill's, though the undo copy is whole" {
   protocol = each(Protocol.flock_update, :range_update)
-  var finding = Finding { experiment: :flock_update_kill }
+  var finding = finding_for(protocol, :kill)
   with_storage([], storage => {
     save_times(2, protocol, edit storage)
 
@@ -176,7 +178,7 @@ test "a tear that only one read finds after a kill isn't the kill's, though the 
 
 test "a tear that's seen before a kill isn't a stale read, though the undo copy lacks a save" {
   (protocol, spoil) = (each(Protocol.flock_update, :range_update), each(Spoil.torn, :empty))
-  var finding = Finding { experiment: :flock_update_kill }
+  var finding = finding_for(protocol, :kill)
   with_storage([], storage => {
     save_times(2, protocol, edit storage)
     progress = Progress { saved: 2 }

@@ -8,8 +8,9 @@ import server/scenarios { read_file, run_command, start_command }
 import ./bad_reads { BadRead, Spoil }
 import ./machine { broken_in, say, staged_worker, with_db }
 import ./main
+import ./samples { turn }
 import ./storage { Trouble }
-import ./turns { Outcome, Span, Turn }
+import ./turns { Outcome }
 import ./worker
 
 fn broken_worker(hangs: Bool) -> u8 {
@@ -60,17 +61,12 @@ test "a demonstration that's interrupted says so" with scenarios {
   })
 }
 
-fn turn_of(process: Int, outcome: Outcome) -> Turn {
-  span = Span { start: 10 * process, end: 10 * process + 5 }
-  Turn { process, outcome, whole: span, contested: span }
-}
-
 // Each round takes it a second, in which it finds no file.
 fn slow_racer() -> u8 {
   staged_worker(order => {
     :race(_, process, _) = order else return false
     _ = tasks.sleep(1s)
-    say(:raced(worker.Log { turns: [turn_of(process, :missing)] }))
+    say(:raced(worker.Log { turns: [turn(process, :missing, 10 * process)] }))
     true
   })
 }
@@ -92,7 +88,7 @@ fn stale_racer(silent: [Int]) -> u8 {
     :race(_, process, _) = order else return false
     _ = tasks.sleep(if silent.has(process) { forever } else { 1s })
     outcomes: [Outcome; 3] = [:saved, :saw(1), :saw(0)]
-    say(:raced(worker.Log { turns: [turn_of(process, outcomes[process])] }))
+    say(:raced(worker.Log { turns: [turn(process, outcomes[process], 10 * process)] }))
     true
   })
 }

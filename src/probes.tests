@@ -1,6 +1,6 @@
 import system { Disk, FakeDisk, FileId, Fs, OpenFile }
 import unix { FakeMachine, FakeProcess, FileControl, FileInfo, Machine, Process }
-import ./bench { with_storage }
+import ./fixtures { with_storage }
 
 with Fs, Disk, FileInfo, FileControl = FakeDisk.new(),
   Process = FakeProcess.new(),

@@ -1,7 +1,7 @@
 import io
 import system { Disk, FakeDisk, Fs }
 import unix { FakeMachine, FakeProcess, FileControl, FileInfo, Machine }
-import ./bench { TickingClock, with_storage }
+import ./fixtures { TickingClock, with_storage }
 import ./faults { Fault }
 import ./turns
 import ./workspace { Workspace }

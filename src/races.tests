@@ -1,37 +1,26 @@
 import system { Disk, FakeDisk, Fs }
 import unix { FakeMachine, FakeProcess, FileControl, FileInfo, Machine, Process }
 import ./bad_reads { BadRead, Spoil }
-import ./bench { TickingClock, with_storage }
-import ./catalog { Experiment }
+import ./fixtures { TickingClock, with_storage }
 import ./records { Record }
-import ./turns { Outcome }
+import ./samples { broken_behaviors, finding_for, turn }
 
 with Fs, Disk, FileInfo, FileControl = FakeDisk.new(),
   Process = FakeProcess.new(),
   Machine = FakeMachine.new()
 
-fn turn(process: Int, outcome: Outcome, start: Int) -> Turn {
-  span = Span { start, end: start + 5 }
-  Turn { process, outcome, whole: span, contested: span }
-}
-
-fn blamed(
-  experiment: Experiment,
-  protocol: Protocol,
-  log: Log,
-  flaws: [records.Flaw] = [],
-) -> List<Behavior> {
-  var finding = Finding { experiment }
+fn blamed(protocol: Protocol, log: Log, flaws: [records.Flaw] = []) -> List<Behavior> {
+  var finding = finding_for(protocol, :race)
   judge(:saving(protocol), log, flaws, edit finding)
-  finding.violations.map(violation => violation.behavior)
+  broken_behaviors(finding)
 }
 
 fn missed_save() -> Log { Log { turns: [turn(0, :saved, 0), turn(1, :saw(0), 10)] } }
 
 test "a stale read counts against visibility, unless the journal lost the record" {
-  expect blamed(:rename_race, :bare_rename, missed_save()) == [Behavior.writes_visible]
+  expect blamed(:bare_rename, missed_save()) == [Behavior.writes_visible]
   lost = records.Flaw { count: 1, description: "lost" }
-  expect blamed(:append_race, :bare_append, missed_save(), [lost]) == [Behavior.atomic_append]
+  expect blamed(:bare_append, missed_save(), [lost]) == [Behavior.atomic_append]
 }
 
 test "what one process saw still counts when another breaks off" {
@@ -43,16 +32,15 @@ test "what one process saw still counts when another breaks off" {
     ],
   }
 
-  expect blamed(:rename_race, :bare_rename, log) == [Behavior.atomic_rename, :open_file_survives]
+  expect blamed(:bare_rename, log) == [Behavior.atomic_rename, :open_file_survives]
 }
 
 test "a rehearsal's failure counts against its cause too" {
-  expect blamed(:replace_race, :replace, missed_save()) == [Behavior.writes_visible, :replace_works]
-  expect blamed(:replace_race, :replace, Log { turns: [turn(1, :missing, 0)] })
+  expect blamed(:replace, missed_save()) == [Behavior.writes_visible, :replace_works]
+  expect blamed(:replace, Log { turns: [turn(1, :missing, 0)] })
     == [Behavior.atomic_rename, :replace_works]
-  expect blamed(:rewrite_race, :rewrite, Log { turns: [turn(1, :damaged, 0)] })
-    == [Behavior.rewrite_works]
-  expect blamed(:journal_race, :journal, Log {}, [records.Flaw { count: 1, description: "lost" }])
+  expect blamed(:rewrite, Log { turns: [turn(1, :damaged, 0)] }) == [Behavior.rewrite_works]
+  expect blamed(:journal, Log {}, [records.Flaw { count: 1, description: "lost" }])
     == [Behavior.atomic_append, :journal_works]
 }
 
@@ -60,8 +48,7 @@ test "an update that's lost under a shared lock is the lock's fault" {
   var log = missed_save()
   log.turns.push(turn(1, :saved, 2))
   for edit one in log.turns { one.held = one.whole }
-  expect blamed(:range_update_race, :range_update, log)
-    == [Behavior.range_lock_excludes, :range_update_works]
+  expect blamed(:range_update, log) == [Behavior.range_lock_excludes, :range_update_works]
 }
 
 test "an overlap with a preempted process doesn't count, but what it showed does" {
@@ -117,7 +104,7 @@ test "a last save that was lost is noticed, though no racer loaded after it" {
     expect inspect(:replace, true, edit storage, edit log.turns) == []
   })
 
-  expect blamed(:replace_race, :replace, log) == [Behavior.writes_visible, :replace_works]
+  expect blamed(:replace, log) == [Behavior.writes_visible, :replace_works]
 }
 
 // One of a journal's two savers appends a record, which the storage may lose. A load follows.
@@ -161,7 +148,7 @@ test "however a round ends, the journal is blamed just if it lost an append that
     conclude(:saving(:journal), edit log, edit storage, edit finding)
   })
 
-  expect finding.violations.map(violation => violation.behavior)
+  expect broken_behaviors(finding)
     == if is_loss_known { [Behavior.atomic_append, :journal_works] } else { [] }
 }
 
@@ -190,14 +177,14 @@ test "a lock that an outsider keeps ends a race after 30 s, with no violation" {
   })
 
   expect log == Log { troubles: [Trouble { message: "a lock wasn't granted in 30s" }] }
-  expect blamed(:flock_update_race, protocol, log) == []
+  expect blamed(protocol, log) == []
 }
 
 const updates: List<Protocol> = [:flock_update, :range_update]
 
 // A reader is refused the lock during the second of two saves, and its read is then spoiled.
 fn blamed_after_wait(protocol: Protocol, spoil: Spoil?) -> List<Behavior> {
-  var log = Log {}, finding = Finding { experiment: :flock_update_race }
+  var log = Log {}, finding = finding_for(protocol, :race)
   with Process = TickingClock {} {
     with_storage([], storage => {
       protocol.prepare(storage)
@@ -220,7 +207,7 @@ fn blamed_after_wait(protocol: Protocol, spoil: Spoil?) -> List<Behavior> {
     })
   }
 
-  finding.violations.map(violation => violation.behavior)
+  broken_behaviors(finding)
 }
 
 test "a reader that waited for the lock has to see the save that it waited for" {
@@ -243,7 +230,7 @@ fn blamed_for_visits(
   spoil: Spoil,
   lost: Racer?,
 ) -> List<Behavior> {
-  var log = Log {}, finding = Finding { experiment: :flock_update_race }
+  var log = Log {}, finding = finding_for(protocol, :race)
   with Process = TickingClock {} {
     with_storage([], storage => {
       protocol.prepare(storage)
@@ -273,7 +260,7 @@ fn blamed_for_visits(
     })
   }
 
-  finding.violations.map(violation => violation.behavior)
+  broken_behaviors(finding)
 }
 
 test "under a lock, any read that misses a reported save breaks visibility, and no other does" (
@@ -324,8 +311,7 @@ test "a tear that a lost saver left is a violation just if the undo copy can't r
     })
   }
 
-  expect blamed(:flock_update_race, protocol, log)
-    == if is_undo_torn { [protocol.keeps_whole] } else { [] }
+  expect blamed(protocol, log) == if is_undo_torn { [protocol.keeps_whole] } else { [] }
 }
 
 test "a tear in a round's last load counts, even if the lock then can't be released" {
@@ -342,7 +328,7 @@ test "a tear in a round's last load counts, even if the lock then can't be relea
     }
   })
 
-  expect finding.violations.map(violation => violation.behavior) == [Behavior.flock_update_works]
+  expect broken_behaviors(finding) == [Behavior.flock_update_works]
 }
 
 test "whichever read finds no journal after a round, it counts as a racer's would" {
@@ -354,6 +340,5 @@ test "whichever read finds no journal after a round, it counts as a racer's woul
     }
   })
 
-  expect finding.violations.map(violation => violation.behavior)
-    == [Behavior.atomic_append, :journal_works]
+  expect broken_behaviors(finding) == [Behavior.atomic_append, :journal_works]
 }

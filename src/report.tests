@@ -1,15 +1,10 @@
 import ./faults { Fault }
-import ./samples { clean_survey }
-
-// The report's lines, with each run of spaces cut to one.
-fn lines_of(survey: Survey) -> List<Text> {
-  render(survey).lines().map(line => line.words().list().join(" "))
-}
+import ./samples { clean_survey, lines_of, passed }
 
 test "a verdict leads to the experiment that decided it, and to a command that reruns it" {
   var survey = clean_survey()
   survey.findings[Int(Experiment.journal_race)].add_violation(:flock_excludes, "two held it")
-  lines = lines_of(survey)
+  lines = lines_of(render(survey))
   expect lines.has("update-under-flock refuted not tested")
   expect lines.has("cache-by-mtime refuted not tested")
   expect lines.has("update-under-range-lock supported not tested")
@@ -21,7 +16,7 @@ test "a verdict leads to the experiment that decided it, and to a command that r
 test "a race that never overlapped says so" {
   var survey = clean_survey()
   survey.findings[Int(Experiment.rename_race)].telling = 0
-  lines = lines_of(survey)
+  lines = lines_of(render(survey))
   expect lines.has("replace-by-rename inconclusive not tested")
   expect lines.has("rename-race: inconclusive")
   expect lines.has("Trials: 5,000, overlaps: 0, where a clean result needs 20")
@@ -30,7 +25,7 @@ test "a race that never overlapped says so" {
 test "whatever was found, power loss is only ever called untested" (findings: List<Finding>) {
   var survey = clean_survey()
   survey.findings.extend(findings)
-  lines = lines_of(survey)
+  lines = lines_of(render(survey))
   for strategy in Strategy.all {
     expect lines.any(
       line => line.starts_with("{label(strategy.name)} ") and line.ends_with(" not tested")
@@ -48,7 +43,7 @@ test "no experiment or strategy speaks of power or durability" {
 
 test "a fault is announced at the top, and is part of each rerun" {
   fault = each(Fault.all)
-  lines = lines_of(Survey { ..clean_survey(), faults: [fault], effort: 3 })
+  lines = lines_of(render(Survey { ..clean_survey(), faults: [fault], effort: 3 }))
   expect lines[3].starts_with("DEMONSTRATION")
   expect lines.has(
     "Rerun: surveyor survey /mnt/db --only names --effort 3 --fault {label(fault.name)}"
@@ -72,20 +67,16 @@ test "a survey warns if preempted turns took a fifth of any race's time" {
     preempted_micros,
   }
 
-  lines = lines_of(survey)
+  lines = lines_of(render(survey))
   is_crowded = preempted_micros >= 200
   expect lines[3].starts_with("Racers were often preempted") == is_crowded
   expect lines.count(line => line.starts_with("Its racers were often"))
     == if is_crowded { 1 } else { 0 }
 }
 
-fn passed(experiment: Experiment, telling: Size) -> Finding {
-  Finding { experiment, trials: 9000, telling }
-}
-
 // The lines between the one that says when it started and the verdicts.
 fn warnings(survey: Survey) -> List<Text> {
-  lines = lines_of(survey)
+  lines = lines_of(render(survey))
   lines[3..(lines.find("") else panic("a blank line comes before the verdicts"))]
 }
 
@@ -117,7 +108,7 @@ test "a thin race still supports its strategy" {
 
   survey = Survey { ..clean_survey(), findings }
   expect warnings(survey) == [thin_line("journal-race")]
-  expect lines_of(survey).has("append-to-journal supported not tested")
+  expect lines_of(render(survey)).has("append-to-journal supported not tested")
 }
 
 test "a kill isn't thin, and nor is a race that saw a violation or broke off" {

@@ -1,6 +1,6 @@
 import system { FakeDisk, Fs }
 import unix { FakeMachine, FakeProcess }
-import ./bench { with_storage }
+import ./fixtures { with_storage }
 
 with Fs, Disk, FileInfo, FileControl = FakeDisk.new(),
   Process = FakeProcess.new(),

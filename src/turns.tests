@@ -1,53 +1,44 @@
-fn turn(process: Int, outcome: Outcome, start: Int, end: Int) -> Turn {
-  span = Span { start, end }
-  Turn {
-    process,
-    outcome,
-    whole: span,
-    contested: span,
-    held: if outcome is :locked { span } else { none },
-  }
-}
+import ./samples { turn }
 
 test "turns that only touch, or that only read, didn't race" {
   expect count_overlaps([]) == 0
-  expect count_overlaps([turn(0, :saved, 0, 5), turn(1, :saw(1), 5, 9)]) == 0
-  expect count_overlaps([turn(0, :saw(0), 0, 5), turn(1, :saw(0), 1, 9)]) == 0
-  expect count_overlaps([turn(1, :saw(1), 4, 9), turn(0, :saved, 0, 5)]) == 1
+  expect count_overlaps([turn(0, :saved, 0), turn(1, :saw(1), 5, length: 4)]) == 0
+  expect count_overlaps([turn(0, :saw(0), 0), turn(1, :saw(0), 1, length: 8)]) == 0
+  expect count_overlaps([turn(1, :saw(1), 4), turn(0, :saved, 0)]) == 1
 }
 
 test "only the contested part of a turn can overlap" {
-  save = Turn { ..turn(0, :saved, 0, 100), contested: Span { start: 90, end: 100 } }
-  expect count_overlaps([save, turn(1, :saw(0), 10, 20)]) == 0
+  save = Turn { ..turn(0, :saved, 0, length: 100), contested: Span { start: 90, end: 100 } }
+  expect count_overlaps([save, turn(1, :saw(0), 10, length: 10)]) == 0
 }
 
 test "calls met only if neither process was preempted" {
   (first, second) = (each(false, true), each(false, true))
   turns = [
-    Turn { ..turn(0, :saved, 0, 5), ran_freely: first },
-    Turn { ..turn(1, :saw(1), 4, 9), ran_freely: second },
+    Turn { ..turn(0, :saved, 0), ran_freely: first },
+    Turn { ..turn(1, :saw(1), 4), ran_freely: second },
   ]
   expect count_overlaps(turns) == 1
   expect count_meetings(turns) == if first and second { 1 } else { 0 }
 }
 
 test "a stalled process is one overlap" {
-  reads = List.filled_by(1000, i => turn(1, :saw(0), 1 + 2 * i, 2 + 2 * i))
-  expect count_overlaps(reads + [turn(0, :saved, 0, 5000)]) == 1
+  reads = List.filled_by(1000, i => turn(1, :saw(0), 1 + 2 * i, length: 1))
+  expect count_overlaps(reads + [turn(0, :saved, 0, length: 5000)]) == 1
 }
 
 test "a load during a save may see either count, and no other" {
-  saves = [turn(0, :saved, 0, 5), turn(0, :saved, 10, 20)]
-  expect symptoms(saves + [turn(1, :saw(each(1, 2)), 12, 14)], true) == []
-  expect symptoms(saves + [turn(1, :saw(0), 12, 14)], true) == [Symptom.stale]
-  expect symptoms(saves + [turn(1, :saw(3), 12, 14)], true) == [Symptom.invented]
-  expect symptoms(saves + [turn(1, :saw(3), 12, 14)], false) == []
+  saves = [turn(0, :saved, 0), turn(0, :saved, 10, length: 10)]
+  expect symptoms(saves + [turn(1, :saw(each(1, 2)), 12, length: 2)], true) == []
+  expect symptoms(saves + [turn(1, :saw(0), 12, length: 2)], true) == [Symptom.stale]
+  expect symptoms(saves + [turn(1, :saw(3), 12, length: 2)], true) == [Symptom.invented]
+  expect symptoms(saves + [turn(1, :saw(3), 12, length: 2)], false) == []
 }
 
 test "under a lock, a load has to see a save that had let go, though it was still unlocking" {
-  save = Turn { ..turn(0, :saved, 0, 30), held: Span { start: 1, end: 10 }, built_on: 0 }
+  save = Turn { ..turn(0, :saved, 0, length: 30), held: Span { start: 1, end: 10 }, built_on: 0 }
   granted = each(10, 11)
-  load = Turn { ..turn(1, :saw(0), 2, 20), held: Span { start: granted, end: 19 } }
+  load = Turn { ..turn(1, :saw(0), 2, length: 18), held: Span { start: granted, end: 19 } }
   expect symptoms([load, save], true) == if granted == 11 { [Symptom.stale] } else { [] }
 }
 
@@ -66,7 +57,7 @@ fn Sketch.turn(self) -> Turn {
     :refusal => :refused
   }
 
-  turn(@process, outcome, 2 * @start, 2 * @start + @length)
+  turn(@process, outcome, 2 * @start, @length)
 }
 
 test "the judge agrees with comparing every pair of turns" (sketches: List<Sketch>) {

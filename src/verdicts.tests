@@ -1,19 +1,19 @@
-fn clean_findings() -> List<Finding> {
-  Experiment.all.map(experiment => Finding { experiment, trials: 1_000_000, telling: 1_000_000 })
-}
+import ./samples { clean_survey }
+
+const million_clean = clean_survey(telling: 1_000_000)
 
 fn judged(wanted: Verdict, findings: [Finding]) -> List<Strategy> {
   Strategy.all.filter(strategy => verdict(strategy, findings) == wanted)
 }
 
 fn refuted_by(behavior: Behavior) -> List<Strategy> {
-  var findings = clean_findings()
+  var findings = copy million_clean.findings
   findings[Int(each(Experiment.all))].add_violation(behavior, "once")
   judged(:refuted, findings)
 }
 
 test "clean findings support everything, and no findings support nothing" {
-  expect judged(:supported, clean_findings()) == Strategy.all
+  expect judged(:supported, million_clean.findings) == Strategy.all
   expect judged(:inconclusive, []) == Strategy.all
   expect standing(:atomic_rename, []) == :not_run
 }
@@ -46,7 +46,7 @@ test "every violation refutes something, apart from a filled hole" {
 test "one stale read refutes everything" { expect refuted_by(:writes_visible) == Strategy.all }
 
 test "a race needs 20 overlaps, however many trials it had" {
-  var findings = clean_findings()
+  var findings = copy million_clean.findings
   overlaps = each(0, 19, 20)
   findings[Int(Experiment.append_race)].telling = overlaps
   expect verdict(:append_to_journal, findings)
@@ -54,7 +54,7 @@ test "a race needs 20 overlaps, however many trials it had" {
 }
 
 test "a kill experiment needs 5 kills mid-work, however many kills it had" {
-  var findings = clean_findings()
+  var findings = copy million_clean.findings
   mid_work = each(0, 4, 5)
   findings[Int(Experiment.journal_kill)].telling = mid_work
   expect verdict(:append_to_journal, findings)
@@ -62,7 +62,7 @@ test "a kill experiment needs 5 kills mid-work, however many kills it had" {
 }
 
 test "an experiment that broke off supports nothing, but its violations count" {
-  var findings = clean_findings()
+  var findings = copy million_clean.findings
   findings[Int(Experiment.journal_kill)].trouble = "the disk is full"
   expect judged(:inconclusive, findings) == [Strategy.append_to_journal]
   findings[Int(Experiment.journal_kill)].add_violation(:journal_works, "lost")

@@ -1,4 +1,4 @@
-// For tests that need a Storage. Their file provides the fake disk.
+// A Storage and a clock for tests that run experiments' steps. Their file provides the fake disk.
 import io
 import unix { Process }
 import ./faults { Fault }
