@@ -4,28 +4,11 @@ import server/scenarios { CommandResult, run_command }
 import ./catalog { Experiment }
 import ./evidence { Finding }
 import ./main
-import ./samples { passed, saved_survey }
-import ./site
-import ./survey { Effort, Survey }
+import ./samples { passed, saved_survey, survey_at }
+import ./survey { Survey }
 
 const database_plan =
   "# my database\nlog: append-to-journal range-lock-excludes\ncheckpoint: log replace-by-rename\n"
-
-fn survey_at(hour: Int, effort: Effort, findings: [Finding]) -> Survey {
-  Survey {
-    site: site.Site {
-      folder: "/srv/db",
-      file_system: "nfs4 (rw,relatime)",
-      host: "db1",
-      kernel: "6.8.0",
-      cpus: 4,
-    },
-    started: Moment.from_seconds(1_799_107_200) + 1h * hour,  // on 2027-01-05
-    effort,
-    faults: [],
-    findings,
-  }
-}
 
 // A whole survey of healthy storage, where only the control fails.
 fn whole_survey(hour: Int) -> Survey {
@@ -216,6 +199,10 @@ test "check refuses a bad plan before it looks at a survey" with scenarios {
     (
       "# my database\n\ncheckpoint: log replace-by-rename\nlog: append-to-journal\n",
       "line 3: log isn't a behavior, a strategy or an earlier part",
+    ),
+    (
+      "log: append-to-journal\nfile-per-key: atomic-rename\n",
+      "line 2: file-per-key is already the name of a strategy, a behavior or a part",
     ),
     ("# my database\n", "the plan has no parts"),
   )

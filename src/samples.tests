@@ -4,7 +4,7 @@ import ./evidence { Finding }
 import ./pool { Pool, Source }
 import ./protocols { Protocol }
 import ./site { Site }
-import ./survey { Survey }
+import ./survey { Effort, Survey }
 import ./turns { Outcome, Span, Turn }
 
 // An experiment that ran to its end and saw no violation.
@@ -20,6 +20,23 @@ pub fn clean_survey(telling: Size = 200) -> Survey {
     effort: 1,
     faults: [],
     findings: Experiment.all.map(experiment => passed(experiment, telling)),
+  }
+}
+
+// A survey of the share that the golden reports name, begun that many hours into 2027-01-05.
+pub fn survey_at(hour: Int, effort: Effort, findings: [Finding]) -> Survey {
+  Survey {
+    site: Site {
+      folder: "/srv/db",
+      file_system: "nfs4 (rw,relatime)",
+      host: "db1",
+      kernel: "6.8.0",
+      cpus: 4,
+    },
+    started: Moment.from_seconds(1_799_107_200) + 1h * hour,
+    effort,
+    faults: [],
+    findings,
   }
 }
 
