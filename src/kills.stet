@@ -230,7 +230,7 @@ fn recover(
     )
   }
 
-  audited = if protocol.is_log { audit_journal(progress, before, loaded) } else { none }
+  audited = if protocol.is_journal { audit_journal(progress, before, loaded) } else { none }
   if (audited else harm(protocol, progress, before, loaded.outcome)) is some((cause, description)) {
     return finding.charge([protocol.rehearses, cause], description)
   }

@@ -66,7 +66,7 @@ fn slow_racer() -> u8 {
   staged_worker(order => {
     :race(_, process, _) = order else return false
     _ = tasks.sleep(1s)
-    say(:raced(worker.Log { turns: [turn(process, :missing, 10 * process)] }))
+    say(:raced(worker.RacerResult { turns: [turn(process, :missing, 10 * process)] }))
     true
   })
 }
@@ -88,7 +88,7 @@ fn stale_racer(silent: [Int]) -> u8 {
     :race(_, process, _) = order else return false
     _ = tasks.sleep(if silent.has(process) { forever } else { 1s })
     outcomes: [Outcome; 3] = [:saved, :saw(1), :saw(0)]
-    say(:raced(worker.Log { turns: [turn(process, outcomes[process], 10 * process)] }))
+    say(:raced(worker.RacerResult { turns: [turn(process, outcomes[process], 10 * process)] }))
     true
   })
 }
@@ -142,8 +142,8 @@ LostOutput is Console {
     if json.try_decode<worker.Reply>(line) is not some(:raced(_)) { return Console.print(line) }
     if @ending is :dies { tasks.quit(1) }
     if @ending is :breaks_off {
-      log = worker.Log { troubles: [Trouble { message: "a call failed" }] }
-      Console.print(json.encode(worker.Reply.raced(log)))
+      broken_off = worker.RacerResult { trouble: Trouble { message: "a call failed" } }
+      Console.print(json.encode(worker.Reply.raced(broken_off)))
     }
   }
 

@@ -19,7 +19,7 @@ const lock_patience = 30s
 
 // `savers` is how many processes save at once. `keeps_whole` is the behavior that's at fault if a
 // load finds no whole value, and `rehearses` is the one that says that the whole strategy works.
-pub table Protocol | savers: Size | is_log: Bool | keeps_whole: Behavior
+pub table Protocol | savers: Size | is_journal: Bool | keeps_whole: Behavior
     | rehearses: Behavior? = none | lock: LockKind? = none {
   bare_rename    | 1 | false | :atomic_rename
   bare_overwrite | 1 | false | :atomic_overwrite
@@ -47,7 +47,7 @@ pub fn nobody(_outcome: Outcome) {}
 pub fn Protocol.prepare(self, storage: Storage) {
   _ = storage.create(
     :main,
-    if @is_log { [] } else { Record { writer: 0, number: 0 }.encode(value_bytes) },
+    if @is_journal { [] } else { Record { writer: 0, number: 0 }.encode(value_bytes) },
   )
   if @lock is not none {
     _ = storage.create(:lock)
@@ -186,7 +186,7 @@ pub fn Sighting.of_counter(outcome: Outcome, used_undo: Bool) -> Sighting {
 
 // This takes no lock, since the writer may have it.
 pub fn Protocol.find_saves(self, edit storage: Storage) -> Sighting {
-  if @is_log {
+  if @is_journal {
     contents = storage.read_named(:main) else return Sighting { outcome: :missing }
     saves = records.scan(contents).records.map(record => record.number)
     return Sighting { outcome: :saw(saves.size), saves }
@@ -269,7 +269,7 @@ pub fn Protocol.load(
 
   contents = storage.read(file)
   reading = Span { start: opening.end, end: now() }
-  outcome: Outcome = if @is_log {
+  outcome: Outcome = if @is_journal {
     :saw(records.scan(contents).records.size)
   } else {
     count_in(contents)

@@ -9,7 +9,7 @@ import ./records
 import ./storage { LockKind, Storage, Trouble }
 import ./turns { Outcome, Span, Symptom, Turn }
 import ./verdicts
-import ./worker { Log, Reply, Role }
+import ./worker { RacerResult, Reply, Role }
 
 const racers = 3
 const min_rounds = 5
@@ -32,6 +32,21 @@ fn Race.role(self, process: Int) -> Role {
   match self {
     :saving(protocol) => if process < protocol.savers { :save(protocol) } else { :load(protocol) }
     :locking(kind) => :contend(kind)
+  }
+}
+
+// What the survey has gathered of one round, from its racers and from its own look afterward.
+data Round {
+  turns: List<Turn> = [],
+  troubles: List<Trouble> = [],
+  has_every_save: Bool = true,  // no saver died or broke off
+}
+
+fn Round.add(edit self, brought: RacerResult, role: Role) {
+  @turns.extend(brought.turns)
+  if brought.trouble is some(trouble) {
+    @troubles.push(trouble)
+    if role is :save(_) { @has_every_save = false }
   }
 }
 
@@ -82,32 +97,32 @@ fn run_round(
     :locking(:lock_file) => {}
   }
 
-  var log = gather(race, edit workers, length, in_turn: storage.faults.has(:no_overlap))
-  note_time(log.turns, edit finding)
-  conclude(race, edit log, edit storage, edit finding)
-  if log.troubles.first() is some(first) { fail Trouble { message: first.message } }
+  var round = gather(race, edit workers, length, in_turn: storage.faults.has(:no_overlap))
+  note_time(round.turns, edit finding)
+  conclude(race, edit round, edit storage, edit finding)
+  if round.troubles.first() is some(first) { fail Trouble { message: first.message } }
   if tasks.is_canceled() { fail Trouble { message: "it was canceled" } }
 }
 
-// Judges a round by its log, and by what it left in the file.
-fn conclude(race: Race, edit log: Log, edit storage: Storage, edit finding: Finding) {
-  claim log.troubles.size >= old log.troubles.size
+// Judges a round by its turns, and by what it left in the file.
+fn conclude(race: Race, edit round: Round, edit storage: Storage, edit finding: Finding) {
+  claim round.troubles.size >= old round.troubles.size
 
   var flaws = List<records.Flaw>()
   if race is :saving(protocol) {
-    is_finished = log.troubles.is_empty()
-    flaws = inspect(protocol, is_finished, edit storage, edit log.turns) catch trouble {
-      log.troubles.push(trouble)
+    is_finished = round.troubles.is_empty()
+    flaws = inspect(protocol, is_finished, edit storage, edit round.turns) catch trouble {
+      round.troubles.push(trouble)
       []
     }
   }
 
-  judge(race, log, flaws, edit finding)
+  judge(race, round, flaws, edit finding)
 }
 
 // A worker that's lost doesn't stop the others' turns from being collected.
-fn gather(race: Race, edit workers: [Worker], length: Duration, in_turn: Bool) -> Log {
-  var all = Log {}
+fn gather(race: Race, edit workers: [Worker], length: Duration, in_turn: Bool) -> Round {
+  var round = Round {}
   batch = if in_turn { 1 } else { racers }
   for first in 0..racers by batch {
     start = protocols.now() + head_start.micros() * 1000
@@ -115,7 +130,7 @@ fn gather(race: Race, edit workers: [Worker], length: Duration, in_turn: Bool) -
     var racing = List<Int>()
     for process in first..first + batch {
       workers[process].send(:race(race.role(process), process, span)) catch trouble {
-        add_log(edit all, Log { troubles: [trouble] }, race.role(process))
+        round.add(RacerResult { trouble }, race.role(process))
         continue
       }
 
@@ -123,37 +138,31 @@ fn gather(race: Race, edit workers: [Worker], length: Duration, in_turn: Bool) -
     }
 
     for process in racing {
-      add_log(edit all, await_log(edit workers[process], process), race.role(process))
+      round.add(await_result(edit workers[process], process), race.role(process))
     }
   }
 
-  all
+  round
 }
 
-fn add_log(edit all: Log, log: Log, role: Role) {
-  all.turns.extend(log.turns)
-  all.troubles.extend(log.troubles)
-  if role is :save(_) and not log.troubles.is_empty() { all.has_every_save = false }
-}
-
-// A racer that's lost brings back no turns, and one that breaks off lacks its last. So its log
+// A racer that's lost brings back no turns, and one that breaks off lacks its last. So its result
 // gains the first bad read that it had witnessed, if no turn shows that.
-fn await_log(edit worker: Worker, process: Int) -> Log {
+fn await_result(edit worker: Worker, process: Int) -> RacerResult {
   var witnessed: Outcome? = none
   loop {
-    reply: Reply = worker.receive() catch trouble { :raced(Log { troubles: [trouble] }) }
+    reply: Reply = worker.receive() catch trouble { :raced(RacerResult { trouble }) }
     match take reply {
       // A tear may yet be excused, so it gives way to a read that can't be.
       :witnessed(outcome) => if witnessed is none | some(:torn) { witnessed = outcome }
-      :raced(brought) => {
-        var log = brought
-        if witnessed is some(outcome) and not log.turns.any(turn => turn.found(outcome)) {
-          log.turns.push(untimed(process, outcome))
+      :raced(sent) => {
+        var brought = sent
+        if witnessed is some(outcome) and not brought.turns.any(turn => turn.found(outcome)) {
+          brought.turns.push(untimed(process, outcome))
         }
 
-        return log
+        return brought
       }
-      else => panic("a race is answered with a log")
+      else => panic("a race is answered with its result")
     }
   }
 }
@@ -182,7 +191,7 @@ fn inspect(
   edit turns: List<Turn>,
 ) -> List<records.Flaw> {
   if is_finished { load_last(protocol, edit storage, edit turns) }
-  if not protocol.is_log { return [] }
+  if not protocol.is_journal { return [] }
   contents = storage.read_named(:main) else {
     turns.push(untimed(racers, :missing))
     fail Trouble { message: "the journal disappeared" }
@@ -208,8 +217,8 @@ fn load_last(protocol: Protocol, edit storage: Storage, edit turns: List<Turn>) 
   turns.push(turn)
 }
 
-fn judge(race: Race, log: Log, flaws: [records.Flaw], edit finding: Finding) {
-  claim finding.telling == old finding.telling + turns.count_meetings(log.turns)
+fn judge(race: Race, round: Round, flaws: [records.Flaw], edit finding: Finding) {
+  claim finding.telling == old finding.telling + turns.count_meetings(round.turns)
 
   // A round never undoes what an earlier one saw.
   claim every behavior: Behavior {
@@ -218,25 +227,25 @@ fn judge(race: Race, log: Log, flaws: [records.Flaw], edit finding: Finding) {
 
   // One reader that found no whole value is enough, whether or not it overlapped anything.
   claim if race is :saving(protocol)
-      and log.turns.any(turn => turn.outcome is :missing | :damaged) {
+      and round.turns.any(turn => turn.outcome is :missing | :damaged) {
     finding.saw_broken(protocol.keeps_whole)
       and if protocol.rehearses is some(whole) { finding.saw_broken(whole) }
   }
 
   // So is a tear under a lock, whatever the undo copy held, unless a saver could have left it.
   claim if race is :saving(protocol)
-      and log.has_every_save
-      and log.turns.any(turn => turn.outcome is :torn or turn.used_undo) {
+      and round.has_every_save
+      and round.turns.any(turn => turn.outcome is :torn or turn.used_undo) {
     if protocol.rehearses is some(whole) { finding.saw_broken(whole) }
   }
 
   // If what stopped a racer was itself a violation, such as a refused lock, that's recorded.
-  claim every trouble in log.troubles {
+  claim every trouble in round.troubles {
     if trouble.violates is some(behavior) { finding.saw_broken(behavior) }
   }
 
-  finding.add_trials(log.turns.size, turns.count_meetings(log.turns))
-  found = turns.symptoms(log.turns, log.has_every_save)
+  finding.add_trials(round.turns.size, turns.count_meetings(round.turns))
+  found = turns.symptoms(round.turns, round.has_every_save)
   rehearsed = if race is :saving(protocol) { protocol.rehearses } else { none }
   for flaw in flaws {
     finding.charge([:atomic_append, rehearsed], flaw.description, flaw.count)
@@ -257,7 +266,7 @@ fn judge(race: Race, log: Log, flaws: [records.Flaw], edit finding: Finding) {
     finding.charge([cause(race, symptom, is_explained), rehearsed], symptom.description, count)
   }
 
-  for trouble in log.troubles {
+  for trouble in round.troubles {
     if trouble.violates is some(behavior) { finding.add_violation(behavior, trouble.message) }
   }
 }

@@ -9,13 +9,13 @@ with Fs, Disk, FileInfo, FileControl = FakeDisk.new(),
   Process = FakeProcess.new(),
   Machine = FakeMachine.new()
 
-fn blamed(protocol: Protocol, log: Log, flaws: [records.Flaw] = []) -> List<Behavior> {
+fn blamed(protocol: Protocol, round: Round, flaws: [records.Flaw] = []) -> List<Behavior> {
   var finding = finding_for(protocol, :race)
-  judge(:saving(protocol), log, flaws, edit finding)
+  judge(:saving(protocol), round, flaws, edit finding)
   broken_behaviors(finding)
 }
 
-fn missed_save() -> Log { Log { turns: [turn(0, :saved, 0), turn(1, :saw(0), 10)] } }
+fn missed_save() -> Round { Round { turns: [turn(0, :saved, 0), turn(1, :saw(0), 10)] } }
 
 test "a stale read counts against visibility, unless the journal lost the record" {
   expect blamed(:bare_rename, missed_save()) == [Behavior.writes_visible]
@@ -24,7 +24,7 @@ test "a stale read counts against visibility, unless the journal lost the record
 }
 
 test "what one process saw still counts when another breaks off" {
-  log = Log {
+  round = Round {
     turns: [turn(1, :missing, 0), turn(1, :saw(7), 10)],
     troubles: [
       Trouble { message: "lost" },
@@ -32,23 +32,23 @@ test "what one process saw still counts when another breaks off" {
     ],
   }
 
-  expect blamed(:bare_rename, log) == [Behavior.atomic_rename, :open_file_survives]
+  expect blamed(:bare_rename, round) == [Behavior.atomic_rename, :open_file_survives]
 }
 
 test "a rehearsal's failure counts against its cause too" {
   expect blamed(:replace, missed_save()) == [Behavior.writes_visible, :replace_works]
-  expect blamed(:replace, Log { turns: [turn(1, :missing, 0)] })
+  expect blamed(:replace, Round { turns: [turn(1, :missing, 0)] })
     == [Behavior.atomic_rename, :replace_works]
-  expect blamed(:rewrite, Log { turns: [turn(1, :damaged, 0)] }) == [Behavior.rewrite_works]
-  expect blamed(:journal, Log {}, [records.Flaw { count: 1, description: "lost" }])
+  expect blamed(:rewrite, Round { turns: [turn(1, :damaged, 0)] }) == [Behavior.rewrite_works]
+  expect blamed(:journal, Round {}, [records.Flaw { count: 1, description: "lost" }])
     == [Behavior.atomic_append, :journal_works]
 }
 
 test "an update that's lost under a shared lock is the lock's fault" {
-  var log = missed_save()
-  log.turns.push(turn(1, :saved, 2))
-  for edit one in log.turns { one.held = one.whole }
-  expect blamed(:range_update, log) == [Behavior.range_lock_excludes, :range_update_works]
+  var round = missed_save()
+  round.turns.push(turn(1, :saved, 2))
+  for edit one in round.turns { one.held = one.whole }
+  expect blamed(:range_update, round) == [Behavior.range_lock_excludes, :range_update_works]
 }
 
 test "an overlap with a preempted process doesn't count, but what it showed does" {
@@ -56,7 +56,7 @@ test "an overlap with a preempted process doesn't count, but what it showed does
   save = Turn { ..turn(0, :saved, 0), ran_freely: true }
   load = Turn { ..turn(1, :damaged, 2), ran_freely }
   var finding = Finding { experiment: :overwrite_race }
-  judge(:saving(:bare_overwrite), Log { turns: [save, load] }, [], edit finding)
+  judge(:saving(:bare_overwrite), Round { turns: [save, load] }, [], edit finding)
   expect finding.telling == if ran_freely { 1 } else { 0 }
   expect finding.saw_broken(:atomic_overwrite)
 }
@@ -98,13 +98,13 @@ test "a race has the savers that its procedure describes, and the rest load" {
 }
 
 test "a last save that was lost is noticed, though no racer loaded after it" {
-  var log = Log { turns: [turn(0, :saved, -10)] }
+  var round = Round { turns: [turn(0, :saved, -10)] }
   with_storage([], storage => {
     Protocol.replace.prepare(storage)
-    expect inspect(:replace, true, edit storage, edit log.turns) == []
+    expect inspect(:replace, true, edit storage, edit round.turns) == []
   })
 
-  expect blamed(:replace, log) == [Behavior.writes_visible, :replace_works]
+  expect blamed(:replace, round) == [Behavior.writes_visible, :replace_works]
 }
 
 // One of a journal's two savers appends a record, which the storage may lose. A load follows.
@@ -117,7 +117,7 @@ test "however a round ends, the journal is blamed just if it lost an append that
   appends: List<Append>,
   ending: Ending,
 ) {
-  var log = Log {}, finding = Finding { experiment: :journal_race }
+  var round = Round {}, finding = Finding { experiment: :journal_race }
   var contents = List<u8>(), numbers = [0, 0], kept = 0, is_loss_known = false
   for at, append in appends {
     writer = if append.is_by_second { 1 } else { 0 }
@@ -129,23 +129,23 @@ test "however a round ends, the journal is blamed just if it lost an append that
 
     // A saver that dies takes its turns with it.
     if not (append.is_by_second and ending is :dies) {
-      log.turns.push(turn(writer, :saved, 20 * at - 1_000_000))
+      round.turns.push(turn(writer, :saved, 20 * at - 1_000_000))
       if append.is_lost { is_loss_known = true }
     }
 
-    log.turns.push(turn(2, :saw(kept), 20 * at - 999_990))
+    round.turns.push(turn(2, :saw(kept), 20 * at - 999_990))
   }
 
   unreported = Record { writer: 1, number: numbers[1] + 1 }.encode(64)
   if ending is :fails_halfway { contents.extend(unreported[..32]) }
   if ending is :fails_to_sync { contents.extend(unreported) }
   if ending is not :finishes {
-    add_log(edit log, Log { troubles: [Trouble { message: ending.name }] }, :save(:journal))
+    round.add(RacerResult { trouble: Trouble { message: ending.name } }, :save(:journal))
   }
 
   with_storage([], storage => {
     _ = storage.create(:main, contents)
-    conclude(:saving(:journal), edit log, edit storage, edit finding)
+    conclude(:saving(:journal), edit round, edit storage, edit finding)
   })
 
   expect broken_behaviors(finding)
@@ -155,20 +155,20 @@ test "however a round ends, the journal is blamed just if it lost an append that
 test "a lock that an outsider keeps ends a race after 30 s, with no violation" {
   (protocol, kind): (Protocol, LockKind) = each((:flock_update, :flock), (:range_update, :range))
   is_saver = each(false, true)
-  var log = Log {}
+  var round = Round {}
   with_storage([], storage => {
     protocol.prepare(storage)
     outsider = storage.open_lock(kind)
     expect storage.try_lock(outsider)
     (start, writes) = (Clock.monotonic(), Disk.write_at.calls.size)
-    log.turns.push(
+    round.turns.push(
       if is_saver {
         protocol.save(edit storage, Record { writer: 0, number: 1 }, () => {})
       } else {
         protocol.load(edit storage, 2)
       }
     ) catch trouble {
-      log.troubles.push(trouble)
+      round.troubles.push(trouble)
     }
 
     expect (Clock.monotonic() - start).seconds() == 30  // The clock is simulated.
@@ -176,19 +176,19 @@ test "a lock that an outsider keeps ends a race after 30 s, with no violation" {
     storage.unlock(outsider)
   })
 
-  expect log == Log { troubles: [Trouble { message: "a lock wasn't granted in 30s" }] }
-  expect blamed(protocol, log) == []
+  expect round == Round { troubles: [Trouble { message: "a lock wasn't granted in 30s" }] }
+  expect blamed(protocol, round) == []
 }
 
 const updates: List<Protocol> = [:flock_update, :range_update]
 
 // A reader is refused the lock during the second of two saves, and its read is then spoiled.
 fn blamed_after_wait(protocol: Protocol, spoil: Spoil?) -> List<Behavior> {
-  var log = Log {}, finding = finding_for(protocol, :race)
+  var round = Round {}, finding = finding_for(protocol, :race)
   with Process = TickingClock {} {
     with_storage([], storage => {
       protocol.prepare(storage)
-      log.turns.push(protocol.save(edit storage, Record { writer: 0, number: 1 }, () => {}))
+      round.turns.push(protocol.save(edit storage, Record { writer: 0, number: 1 }, () => {}))
       (save, load) = tasks.all(
         () => {
           var own = copy storage
@@ -202,8 +202,8 @@ fn blamed_after_wait(protocol: Protocol, spoil: Spoil?) -> List<Behavior> {
       )
 
       expect load.whole.start < save.contested.end
-      log.turns.extend([save, load])
-      conclude(:saving(protocol), edit log, edit storage, edit finding)
+      round.turns.extend([save, load])
+      conclude(:saving(protocol), edit round, edit storage, edit finding)
     })
   }
 
@@ -230,11 +230,11 @@ fn blamed_for_visits(
   spoil: Spoil,
   lost: Racer?,
 ) -> List<Behavior> {
-  var log = Log {}, finding = finding_for(protocol, :race)
+  var round = Round {}, finding = finding_for(protocol, :race)
   with Process = TickingClock {} {
     with_storage([], storage => {
       protocol.prepare(storage)
-      log.turns.push(protocol.save(edit storage, Record { writer: 0, number: 1 }, () => {}))
+      round.turns.push(protocol.save(edit storage, Record { writer: 0, number: 1 }, () => {}))
       for visit in visits {
         var taken = with Disk = BadRead { spoil: if visit.is_spoiled { spoil } else { none } } {
           if visit.racer == 2 {
@@ -245,18 +245,17 @@ fn blamed_for_visits(
         }
 
         if visit.has_waited { taken.whole.start = 0 }
-        if visit.racer != lost { log.turns.push(taken) }
+        if visit.racer != lost { round.turns.push(taken) }
       }
 
       if lost is some(racer) {
-        add_log(
-          edit log,
-          Log { troubles: [Trouble { message: "lost" }] },
+        round.add(
+          RacerResult { trouble: Trouble { message: "lost" } },
           Race.saving(protocol).role(racer),
         )
       }
 
-      conclude(:saving(protocol), edit log, edit storage, edit finding)
+      conclude(:saving(protocol), edit round, edit storage, edit finding)
     })
   }
 
@@ -297,34 +296,34 @@ test "under a lock, any tear breaks just the rehearsal, unless a saver was lost"
 
 test "a tear that a lost saver left is a violation just if the undo copy can't repair it" {
   (protocol, is_undo_torn) = (each(updates), each(false, true))
-  var log = Log { troubles: [Trouble { message: "lost" }], has_every_save: false }
+  var round = Round { troubles: [Trouble { message: "lost" }], has_every_save: false }
   with Process = TickingClock {} {
     with_storage([], storage => {
       protocol.prepare(storage)
-      log.turns.push(protocol.save(edit storage, Record { writer: 0, number: 1 }, () => {}))
+      round.turns.push(protocol.save(edit storage, Record { writer: 0, number: 1 }, () => {}))
       _ = protocol.save(edit storage, Record { writer: 1, number: 1 }, () => {})
       storage.write(storage.open_to_write(:main), 100, "torn")
       if is_undo_torn { storage.write(storage.open_to_write(:undo), 100, "torn") }
-      log.turns.push(protocol.load(edit storage, 2))
-      log.turns.push(protocol.save(edit storage, Record { writer: 0, number: 2 }, () => {}))
-      log.turns.push(protocol.load(edit storage, 2))
+      round.turns.push(protocol.load(edit storage, 2))
+      round.turns.push(protocol.save(edit storage, Record { writer: 0, number: 2 }, () => {}))
+      round.turns.push(protocol.load(edit storage, 2))
     })
   }
 
-  expect blamed(protocol, log) == if is_undo_torn { [protocol.keeps_whole] } else { [] }
+  expect blamed(protocol, round) == if is_undo_torn { [protocol.keeps_whole] } else { [] }
 }
 
 test "a tear in a round's last load counts, even if the lock then can't be released" {
-  var log = Log {}, finding = Finding { experiment: :flock_update_race }
+  var round = Round {}, finding = Finding { experiment: :flock_update_race }
   with_storage([], storage => {
     Protocol.flock_update.prepare(storage)
-    log.turns.push(
+    round.turns.push(
       Protocol.flock_update.save(edit storage, Record { writer: 0, number: 1 }, () => {})
     )
     FileControl.flock.answer_next(:done)
     FileControl.flock.answer_next(each(:done, :failed(:other)))
     with Disk = BadRead { spoil: :torn } {
-      conclude(:saving(:flock_update), edit log, edit storage, edit finding)
+      conclude(:saving(:flock_update), edit round, edit storage, edit finding)
     }
   })
 
@@ -332,11 +331,11 @@ test "a tear in a round's last load counts, even if the lock then can't be relea
 }
 
 test "whichever read finds no journal after a round, it counts as a racer's would" {
-  var log = Log {}, finding = Finding { experiment: :journal_race }
+  var round = Round {}, finding = Finding { experiment: :journal_race }
   with_storage([], storage => {
     Protocol.journal.prepare(storage)
     with Disk = BadRead { spoil: :missing, nth: each(1, 2) } {
-      conclude(:saving(:journal), edit log, edit storage, edit finding)
+      conclude(:saving(:journal), edit round, edit storage, edit finding)
     }
   })
 

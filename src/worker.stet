@@ -17,7 +17,7 @@ import ./workspace { Token, Workspace }
 const max_turns = 20_000
 
 fn max_saves(protocol: Protocol) -> Int {
-  if protocol.is_log { 300 } else { max_turns }
+  if protocol.is_journal { 300 } else { max_turns }
 }
 
 // The first line that a worker reads.
@@ -35,19 +35,14 @@ pub type Reply =
   | done
   | refused
   | witnessed(Outcome)  // a racer has had this kind of bad read, for the first time in this round
-  | raced(Log)
+  | raced(RacerResult)
   | began   // a save has begun
   | saved   // a save has finished
   | paused  // it's waiting to be killed
   | trouble(Trouble)
 
-// The turns of a race, including those that came before any trouble.
-pub data Log {
-  turns: List<Turn> = [],
-  troubles: List<Trouble> = [],
-  // no saver died or broke off, as the survey notes when it gathers logs
-  has_every_save: Bool = true,
-}
+// What a racer brings back from a round. Any trouble ended its round after these turns.
+pub data RacerResult { turns: List<Turn> = [], trouble: Trouble? = none }
 
 pub Briefing is Json
 pub Order is Json
@@ -90,15 +85,15 @@ fn obey(order: Order, edit storage: Storage, edit holdings: Holdings) -> Reply {
       :done
     }
     :race(role, process, span) => {
-      var diary = Diary.open(), troubles = List<Trouble>()
+      var diary = Diary.open(), failure: Trouble? = none
       {
         race(role, process, span, edit storage, edit diary)
         diary.check()
       } catch trouble {
-        troubles.push(trouble)
+        failure = trouble
       }
 
-      :raced(Log { turns: diary.turns, troubles })
+      :raced(RacerResult { turns: diary.turns, trouble: failure })
     }
     :save_until_killed(protocol, pause_at) => {
       save_until_killed(protocol, pause_at, edit storage)
