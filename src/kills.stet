@@ -5,9 +5,10 @@ import ./catalog { Behavior }
 import ./crew { Launcher, Worker }
 import ./evidence { Finding }
 import ./protocols { Protocol, Sighting, saves_up_to }
+import ./readings { Reading }
 import ./records { Record }
 import ./storage { LockKind, Storage, Trouble }
-import ./turns { Outcome, Symptom }
+import ./turns { Symptom }
 import ./worker { Reply }
 
 const kills = 8
@@ -174,10 +175,14 @@ fn look(
   edit finding: Finding,
 ) -> Look {
   seen = protocol.find_saves(edit storage)
-  if seen.outcome is not :saw(_) {
+  if seen.reading.count() is none {
     // A save that's made in place may be half written, but no save takes the file away.
-    if seen.outcome is :missing or protocol.keeps_whole is :atomic_rename {
-      charge_bad_read(protocol, seen.outcome, edit finding)
+    if seen.reading.found_no_file() or protocol.keeps_whole is :atomic_rename {
+      charge_bad_read(
+        protocol,
+        if seen.reading.found_no_file() { :missing } else { :torn },
+        edit finding,
+      )
     }
 
     return Look {}
@@ -189,13 +194,12 @@ fn look(
   }
 
   // A tear that's seen without the lock says nothing about what's visible.
-  if seen.used_undo { before.missed.clear() }
+  if seen.reading is :torn(_) { before.missed.clear() }
   before
 }
 
 // Counts a read that found no whole value as the strategy's race would.
-fn charge_bad_read(protocol: Protocol, outcome: Outcome, edit finding: Finding) {
-  symptom: Symptom = if outcome is :missing { :missing } else { :damaged }
+fn charge_bad_read(protocol: Protocol, symptom: Symptom, edit finding: Finding) {
   finding.charge([protocol.rehearses, protocol.keeps_whole], symptom.description)
 }
 
@@ -231,24 +235,26 @@ fn recover(
   }
 
   audited = if protocol.is_journal { audit_journal(progress, before, loaded) } else { none }
-  if (audited else harm(protocol, progress, before, loaded.outcome)) is some((cause, description)) {
+  if (audited else harm(protocol, progress, before, loaded.reading)) is some((cause, description)) {
     return finding.charge([protocol.rehearses, cause], description)
   }
 
-  :saw(count) = loaded.outcome else panic("any other outcome is harm")
+  count = loaded.reading.count() else panic("a load with no count is harm")
   saving = protocol.save(edit storage, Record { writer: 1, number: count + 1 }, () => {})
 
   // An update begins with a read of its own.
-  if saving.built_on is some(seen) and seen < progress.saved {
+  if saving.reading?.count() is some(seen) and seen < progress.saved {
     return charge_stale_read(protocol, edit finding)
   }
 
   // If the kill had left a tear, both would have found it.
-  if saving.used_undo != loaded.used_undo { charge_bad_read(protocol, :torn, edit finding) }
+  if (saving.reading is some(:torn(_))) != (loaded.reading is :torn(_)) {
+    charge_bad_read(protocol, :torn, edit finding)
+  }
 
-  reloaded = load(protocol, count + 1, edit storage, edit finding).outcome
-  if reloaded != :saw(count + 1) {
-    cause: Behavior? = if reloaded.is_bad_read() { protocol.keeps_whole } else { none }
+  reloaded = load(protocol, count + 1, edit storage, edit finding).reading.count()
+  if reloaded != count + 1 {
+    cause: Behavior? = if reloaded is none { protocol.keeps_whole } else { none }
     finding.charge([protocol.rehearses, cause], "the first save after a kill didn't read back")
   }
 }
@@ -262,15 +268,15 @@ fn load(
   edit finding: Finding,
 ) -> Sighting {
   first = load_once(protocol, edit storage)
-  missed = if first.outcome is :saw(_) { missing_from(first.saves, finished) } else { [] }
-  if first.outcome is not :damaged and missed.is_empty() { return first }
+  missed = if first.reading.count() is not none { missing_from(first.saves, finished) } else { [] }
+  if first.reading is not :torn(:impossible) and missed.is_empty() { return first }
   second = load_once(protocol, edit storage) catch trouble {
     finding.charge([protocol.rehearses], "a load went wrong after a kill, and couldn't be repeated")
     fail trouble
   }
 
-  if first.outcome is :damaged and second.outcome is :saw(_) {
-    charge_bad_read(protocol, first.outcome, edit finding)
+  if first.reading is :torn(:impossible) and second.reading.count() is not none {
+    charge_bad_read(protocol, :torn, edit finding)
   }
 
   if share_any(missed, second.saves) { charge_stale_read(protocol, edit finding) }
@@ -279,8 +285,7 @@ fn load(
 
 fn load_once(protocol: Protocol, edit storage: Storage) -> Sighting {
   if protocol.lock is none { return protocol.find_saves(edit storage) }
-  turn = protocol.load(edit storage, 1)
-  Sighting.of_counter(turn.outcome, turn.used_undo)
+  Sighting.of_counter(protocol.load(edit storage, 1).reading else panic("a load reads"))
 }
 
 // What's wrong with what a kill left, and the behavior at fault if that can be told.
@@ -296,28 +301,30 @@ fn blame_for(missing: [Int], before: Look) -> Harm {
 
 // A journal's count doesn't say which records it has, so one could stand in for another.
 fn audit_journal(progress: Progress, before: Look, loaded: Sighting) -> Harm? {
-  :saw(count) = loaded.outcome else return none
+  count = loaded.reading.count() else return none
   missing = missing_from(loaded.saves, progress.saved)
   if not missing.is_empty() { return blame_for(missing, before) }
   if loaded.saves == saves_up_to(count) { return none }
   (:atomic_append, "a kill left records that were repeated or out of order")
 }
 
-fn harm(protocol: Protocol, progress: Progress, before: Look, loaded: Outcome) -> Harm? {
+fn harm(protocol: Protocol, progress: Progress, before: Look, loaded: Reading) -> Harm? {
   // Every finished save has to be counted, and the one that was under way may be.
   claim (result is none)
-    == (loaded is :saw(count)
+    == (loaded is :whole(count) | :torn(:restored(count))
       and (count == progress.saved or (progress.is_mid_save and count == progress.saved + 1)))
 
-  match loaded {
-    :saw(count) if count < progress.saved =>
-      blame_for(missing_from(saves_up_to(count), progress.saved), before)
-    :saw(count) if count == progress.saved => none
-    :saw(count) if progress.is_mid_save and count - 1 == progress.saved => none
-    :saw(_) => (none, "a kill left a save that hadn't begun")
-    :missing => (protocol.keeps_whole, "a kill left no file")
-    else => (none, "a kill left a torn or empty value")
+  if loaded.found_no_file() { return (protocol.keeps_whole, "a kill left no file") }
+  count = loaded.count() else return (none, "a kill left a torn or empty value")
+  if count < progress.saved {
+    return blame_for(missing_from(saves_up_to(count), progress.saved), before)
   }
+
+  if count == progress.saved or (progress.is_mid_save and count - 1 == progress.saved) {
+    return none
+  }
+
+  (none, "a kill left a save that hadn't begun")
 }
 
 test "a kill that fell between saves isn't mid-save" {

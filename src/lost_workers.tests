@@ -8,9 +8,8 @@ import server/scenarios { read_file, run_command, start_command }
 import ./bad_reads { BadRead, Spoil }
 import ./machine { broken_in, say, staged_worker, with_db }
 import ./main
-import ./samples { turn }
+import ./samples { load_turn, turn }
 import ./storage { Trouble }
-import ./turns { Outcome }
 import ./worker
 
 fn broken_worker(hangs: Bool) -> u8 {
@@ -66,7 +65,7 @@ fn slow_racer() -> u8 {
   staged_worker(order => {
     :race(_, process, _) = order else return false
     _ = tasks.sleep(1s)
-    say(:raced(worker.RacerResult { turns: [turn(process, :missing, 10 * process)] }))
+    say(:raced(worker.RacerResult { turns: [load_turn(process, :missing, 10 * process)] }))
     true
   })
 }
@@ -87,8 +86,8 @@ fn stale_racer(silent: [Int]) -> u8 {
   staged_worker(order => {
     :race(_, process, _) = order else return false
     _ = tasks.sleep(if silent.has(process) { forever } else { 1s })
-    outcomes: [Outcome; 3] = [:saved, :saw(1), :saw(0)]
-    say(:raced(worker.RacerResult { turns: [turn(process, outcomes[process], 10 * process)] }))
+    turns = [turn(0, :saved, 0), load_turn(1, :whole(1), 10), load_turn(2, :whole(0), 20)]
+    say(:raced(worker.RacerResult { turns: [turns[process]] }))
     true
   })
 }

@@ -3,6 +3,7 @@
 import tasks
 import unix { Process }
 import ./catalog { Behavior }
+import ./readings { Reading }
 import ./records { Record }
 import ./storage { File, Lock, LockKind, Storage, Trouble }
 import ./turns { Outcome, Span, Turn }
@@ -41,7 +42,7 @@ fn timed<E>(work: fn() fails E) -> Span {
 }
 
 // The witness for a caller that just wants the turn.
-pub fn nobody(_outcome: Outcome) {}
+pub fn nobody(_reading: Reading) {}
 
 // Makes the files for a count of 0.
 pub fn Protocol.prepare(self, storage: Storage) {
@@ -63,7 +64,7 @@ pub fn Protocol.save(
   edit storage: Storage,
   record: Record,
   between: fn(),
-  witness: fn(Outcome) = nobody,
+  witness: fn(Reading) = nobody,
 ) -> Turn {
   start = now()
   contested = match self {
@@ -84,9 +85,8 @@ pub fn Protocol.save(
     :rewrite => truncate_and_rewrite(storage, record, between)
     :flock_update | :range_update => {
       kind = @lock else panic("an update has a lock")
-      return under_lock(edit storage, kind, record.writer, witness, (locked, count, used_undo) => {
-        update(locked, Record { writer: record.writer, number: count }, used_undo, between)
-        :saved
+      return under_lock(edit storage, kind, record.writer, witness, (locked, reading) => {
+        update(locked, record.writer, reading, between)
       })
     }
   }
@@ -154,58 +154,67 @@ fn truncate_and_rewrite(storage: Storage, record: Record, between: fn()) -> Span
   })
 }
 
-fn update(storage: Storage, current: Record, used_undo: Bool, between: fn()) {
+// Saves one more than the count that was read, if there was one.
+fn update(storage: Storage, writer: Int, reading: Reading, between: fn()) -> Outcome {
+  count = reading.count() else return :loaded
+
   // If a kill tore the main file, the undo copy is the only whole value, and mustn't be touched.
-  if not used_undo {
-    write_and_sync(storage, storage.open_to_write(:undo), current, between)
+  if reading is :whole(_) {
+    write_and_sync(storage, storage.open_to_write(:undo), Record { writer, number: count }, between)
     between()
   }
 
-  next = Record { ..current, number: current.number + 1 }
+  next = Record { writer, number: count + 1 }
   write_and_sync(storage, storage.open_to_write(:main), next, between)
+  :saved
 }
 
-fn read_count(edit storage: Storage, name: Name) -> Outcome {
+// Reads one file, and falls back on no other.
+fn read_count(edit storage: Storage, name: Name) -> Reading {
   count_in(storage.read_named(name) else return :missing)
 }
 
-fn or_undo_copy(edit storage: Storage, main: Outcome) -> Outcome {
-  if main is :damaged { read_count(edit storage, :undo) } else { main }
+// Reads an update's main file, and its undo copy if that's torn. Reading the copy may fail or hang,
+// so `witness` hears of the tear first.
+fn read_with_undo(edit storage: Storage, witness: fn(Reading)) -> Reading {
+  main = read_count(edit storage, :main)
+  if main is not :torn(_) { return main }
+  witness(:torn(:pending))
+  match read_count(edit storage, :undo) {
+    :whole(count) => :torn(:restored(count))
+    :missing => :torn(:copy_missing)
+    :torn(_) => :torn(:impossible)
+  }
 }
 
 // What a read of a lone writer's files found, with the numbers of the saves that they held.
-pub data Sighting { outcome: Outcome, saves: List<Int> = [], used_undo: Bool = false }
+pub data Sighting { reading: Reading, saves: List<Int> = [] }
 
-pub fn Sighting.of_counter(outcome: Outcome, used_undo: Bool) -> Sighting {
-  Sighting {
-    outcome,
-    saves: if outcome is :saw(count) { saves_up_to(count) } else { [] },
-    used_undo,
-  }
+pub fn Sighting.of_counter(reading: Reading) -> Sighting {
+  Sighting { reading, saves: if reading.count() is some(count) { saves_up_to(count) } else { [] } }
 }
 
 // This takes no lock, since the writer may have it.
 pub fn Protocol.find_saves(self, edit storage: Storage) -> Sighting {
   if @is_journal {
-    contents = storage.read_named(:main) else return Sighting { outcome: :missing }
+    contents = storage.read_named(:main) else return Sighting { reading: :missing }
     saves = records.scan(contents).records.map(record => record.number)
-    return Sighting { outcome: :saw(saves.size), saves }
+    return Sighting { reading: :whole(saves.size), saves }
   }
 
-  main = read_count(edit storage, :main)
-  if @lock is none { return Sighting.of_counter(main, false) }
-  Sighting.of_counter(or_undo_copy(edit storage, main), main is :damaged)
+  if @lock is none { return Sighting.of_counter(read_count(edit storage, :main)) }
+  Sighting.of_counter(read_with_undo(edit storage, nobody))
 }
 
 pub fn saves_up_to(count: Int) -> List<Int> { List.filled_by(count, at => at + 1) }
 
-// Loads the count, and hands it to `work` with whether it came from the undo copy.
+// Takes a turn that reads the counter under the lock, and then does `work` with what it found.
 fn under_lock(
   edit storage: Storage,
   kind: LockKind,
   process: Int,
-  witness: fn(Outcome),
-  work: fn(Storage, Int, Bool) -> Outcome fails Trouble,
+  witness: fn(Reading),
+  work: fn(Storage, Reading) -> Outcome fails Trouble,
 ) -> Turn {
   // A wait that ran out never passes for a turn that held the lock.
   claim if succeeds { Storage.wait_for_lock returned true }
@@ -213,7 +222,7 @@ fn under_lock(
   // The undo copy never hides a tear in the main file from the judge.
   claim if succeeds {
     every read_count(_, name) returned found {
-      if name is :main { result.used_undo == (found is :damaged) }
+      if name is :main { (result.reading is some(:torn(_))) == (found is :torn(_)) }
     }
   }
 
@@ -224,12 +233,9 @@ fn under_lock(
   }
 
   granted = now()
-  main = read_count(edit storage, :main)
-  used_undo = main is :damaged
-  if used_undo { witness(:torn) }
-  loaded = or_undo_copy(edit storage, main)
-  witness(loaded)
-  outcome = if loaded is :saw(count) { work(storage, count, used_undo) } else { loaded }
+  reading = read_with_undo(edit storage, witness)
+  witness(reading)
+  outcome = work(storage, reading)
   held = Span { start: granted, end: now() }
   storage.unlock(lock)
   Turn {
@@ -238,8 +244,7 @@ fn under_lock(
     whole: Span { start, end: now() },
     contested: Span { start, end: held.end },
     held,
-    built_on: if outcome is :saved and loaded is :saw(count) { count } else { none },
-    used_undo,
+    reading,
   }
 }
 
@@ -247,16 +252,16 @@ fn entry(record: Record) -> List<u8> {
   record.encode(append_sizes[(record.number + record.writer) % append_sizes.size])
 }
 
-// Tells `witness` the outcome as soon as it's known, since releasing a lock may still fail or hang.
-// So may reading the undo copy, so it's told :torn before that.
+// Tells `witness` what it found as soon as that's known, since releasing a lock may still fail or
+// hang.
 pub fn Protocol.load(
   self,
   edit storage: Storage,
   process: Int,
-  witness: fn(Outcome) = nobody,
+  witness: fn(Reading) = nobody,
 ) -> Turn {
   if @lock is some(kind) {
-    return under_lock(edit storage, kind, process, witness, (_, count, _) => :saw(count))
+    return under_lock(edit storage, kind, process, witness, (_, _) => :loaded)
   }
 
   start = now()
@@ -264,30 +269,31 @@ pub fn Protocol.load(
   opening = Span { start, end: now() }
   file = opened else {
     witness(:missing)
-    return Turn { process, outcome: :missing, whole: opening, contested: opening }
+    return Turn { process, outcome: :loaded, whole: opening, contested: opening, reading: :missing }
   }
 
   contents = storage.read(file)
-  reading = Span { start: opening.end, end: now() }
-  outcome: Outcome = if @is_journal {
-    :saw(records.scan(contents).records.size)
+  fetching = Span { start: opening.end, end: now() }
+  reading: Reading = if @is_journal {
+    :whole(records.scan(contents).records.size)
   } else {
     count_in(contents)
   }
 
-  witness(outcome)
+  witness(reading)
   Turn {
     process,
-    outcome,
-    whole: Span { start, end: reading.end },
+    outcome: :loaded,
+    whole: Span { start, end: fetching.end },
 
     // A rename can only catch a reader out while it's looking up the name.
-    contested: if @keeps_whole is :atomic_rename { opening } else { reading },
+    contested: if @keeps_whole is :atomic_rename { opening } else { fetching },
+    reading,
   }
 }
 
-fn count_in(contents: [u8]) -> Outcome {
-  if records.decode(contents) is some(record) { :saw(record.number) } else { :damaged }
+fn count_in(contents: [u8]) -> Reading {
+  if records.decode(contents) is some(record) { :whole(record.number) } else { :torn(:impossible) }
 }
 
 // Tries once for the lock. The winner sleeps while it holds it, so that even with one CPU another

@@ -15,17 +15,17 @@ test "each save adds 1 to what a load sees" {
   with_storage([], storage => {
     protocol.prepare(storage)
     for number in 1..=5 {
-      expect protocol.load(edit storage, 1).outcome == :saw(number - 1)
+      expect protocol.load(edit storage, 1).reading == :whole(number - 1)
       expect protocol.save(edit storage, Record { writer: 0, number }, () => {}).outcome == :saved
     }
   })
 }
 
-test "a load tells a missing file from a damaged one" {
+test "a load tells a missing file from a torn one" {
   with_storage([], storage => {
-    expect Protocol.bare_rename.load(edit storage, 1).outcome == :missing
+    expect Protocol.bare_rename.load(edit storage, 1).reading == :missing
     _ = storage.create(:main, "rubbish")
-    expect Protocol.bare_rename.load(edit storage, 1).outcome == :damaged
+    expect Protocol.bare_rename.load(edit storage, 1).reading == :torn(:impossible)
   })
 }
 
@@ -35,9 +35,11 @@ test "every load tells its witness what it found" {
     protocol.prepare(storage)
     if each(false, true) { storage.write(storage.open_to_write(:main), 0, "torn") }
     if each(false, true) { storage.remove(:main) }
-    var told = List<Outcome>()
-    turn = protocol.load(edit storage, 1, outcome => told.push(outcome))
-    expect told == if turn.used_undo { [Outcome.torn, turn.outcome] } else { [turn.outcome] }
+    var told = List<Reading>()
+    turn = protocol.load(edit storage, 1, seen => told.push(seen))
+    found = turn.reading else panic("a load reads")
+    tried_undo = protocol.lock is not none and found is :torn(_)
+    expect told == if tried_undo { [Reading.torn(:pending), found] } else { [found] }
   })
 }
 
@@ -48,15 +50,15 @@ test "a torn value is witnessed even if the lock then can't be released" {
     storage.write(storage.open_to_write(:main), 0, "torn")
     FileControl.flock.answer_next(:done)
     FileControl.flock.answer_next(:failed(:other))
-    var told = List<Outcome>()
+    var told = List<Reading>()
     if each(false, true) {
-      expect protocol.load(edit storage, 1, outcome => told.push(outcome)) fails
+      expect protocol.load(edit storage, 1, seen => told.push(seen)) fails
     } else {
       record = Record { writer: 0, number: 1 }
-      expect protocol.save(edit storage, record, () => {}, outcome => told.push(outcome)) fails
+      expect protocol.save(edit storage, record, () => {}, seen => told.push(seen)) fails
     }
 
-    expect told == [Outcome.torn, :damaged]
+    expect told == [Reading.torn(:pending), :torn(:impossible)]
   })
 }
 
@@ -70,11 +72,11 @@ test "an update recovers from a torn file, and keeps its undo copy until it has"
 
     storage.write(storage.open_to_write(:main), 100, "torn")
     undo = storage.read_named(:undo)
-    expect protocol.load(edit storage, 1).outcome == :saw(1)
+    expect protocol.load(edit storage, 1).reading == :torn(:restored(1))
 
     _ = protocol.save(edit storage, Record { writer: 1, number: 1 }, () => {})
     expect storage.read_named(:undo) == undo
-    expect protocol.load(edit storage, 1).outcome == :saw(2)
+    expect protocol.load(edit storage, 1).reading == :whole(2)
   })
 }
 
@@ -245,8 +247,8 @@ test "each recipe but the control's syncs all that it needs, wherever the disk s
   Disk.restart(seed)
   workspace = Workspace.join(io.Folder.open_to_edit("top"), token)
   var storage = Storage(workspace, [])
-  loaded = protocol.load(edit storage, 1).outcome
-  expect loaded == :saw(2) or (loaded == :saw(1) and not is_finished)
+  loaded = protocol.load(edit storage, 1).reading?.count()
+  expect loaded == 2 or (loaded == 1 and not is_finished)
 }
 
 // Leaves a count of 1 in a workspace that's safely on the disk.

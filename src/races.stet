@@ -5,9 +5,10 @@ import ./catalog { Behavior }
 import ./crew { Launcher, Worker }
 import ./evidence { Finding }
 import ./protocols { Protocol }
+import ./readings { Reading, Witness }
 import ./records
 import ./storage { LockKind, Storage, Trouble }
-import ./turns { Outcome, Span, Symptom, Turn }
+import ./turns { Span, Symptom, Turn }
 import ./verdicts
 import ./worker { RacerResult, Reply, Role }
 
@@ -146,18 +147,18 @@ fn gather(race: Race, edit workers: [Worker], length: Duration, in_turn: Bool) -
 }
 
 // A racer that's lost brings back no turns, and one that breaks off lacks its last. So its result
-// gains the first bad read that it had witnessed, if no turn shows that.
+// gains the bad read that was witnessed, if no turn shows that.
 fn await_result(edit worker: Worker, process: Int) -> RacerResult {
-  var witnessed: Outcome? = none
+  var witness = Witness()
   loop {
     reply: Reply = worker.receive() catch trouble { :raced(RacerResult { trouble }) }
     match take reply {
-      // A tear may yet be excused, so it gives way to a read that can't be.
-      :witnessed(outcome) => if witnessed is none | some(:torn) { witnessed = outcome }
+      :witnessed(reading) => { _ = witness.note(reading) }
       :raced(sent) => {
         var brought = sent
-        if witnessed is some(outcome) and not brought.turns.any(turn => turn.found(outcome)) {
-          brought.turns.push(untimed(process, outcome))
+        if witness.kept is some(bad)
+            and not brought.turns.any(turn => turn.reading?.worst_part() == bad) {
+          brought.turns.push(untimed(process, bad))
         }
 
         return brought
@@ -167,10 +168,10 @@ fn await_result(edit worker: Worker, process: Int) -> RacerResult {
   }
 }
 
-// Stands for a turn of which only the outcome is known.
-fn untimed(process: Int, outcome: Outcome) -> Turn {
+// Stands for a load of which only the reading is known.
+fn untimed(process: Int, reading: Reading) -> Turn {
   instant = Span { start: 0, end: 0 }
-  Turn { process, outcome, whole: instant, contested: instant }
+  Turn { process, outcome: :loaded, whole: instant, contested: instant, reading }
 }
 
 fn note_time(turns: [Turn], edit finding: Finding) {
@@ -206,11 +207,9 @@ fn inspect(
 
 // Like a racer's load, this counts a bad read even if it then fails.
 fn load_last(protocol: Protocol, edit storage: Storage, edit turns: List<Turn>) {
-  var witnessed: Outcome? = none
-  turn = protocol.load(edit storage, racers, outcome => {
-    if outcome.is_bad_read() { witnessed = outcome }
-  }) catch trouble {
-    if witnessed is some(outcome) { turns.push(untimed(racers, outcome)) }
+  var witness = Witness()
+  turn = protocol.load(edit storage, racers, seen => { _ = witness.note(seen) }) catch trouble {
+    if witness.kept is some(bad) { turns.push(untimed(racers, bad)) }
     fail trouble
   }
 
@@ -225,18 +224,12 @@ fn judge(race: Race, round: Round, flaws: [records.Flaw], edit finding: Finding)
     if (old finding).saw_broken(behavior) { finding.saw_broken(behavior) }
   }
 
-  // One reader that found no whole value is enough, whether or not it overlapped anything.
-  claim if race is :saving(protocol)
-      and round.turns.any(turn => turn.outcome is :missing | :damaged) {
+  // One read that found no file or a tear is enough, whether or not it overlapped anything.
+  claim if race is :saving(protocol) and round.turns.any(turn => {
+    turns.found_no_file(turn) or turns.found_unexcused_tear(turn, round.has_every_save)
+  }) {
     finding.saw_broken(protocol.keeps_whole)
       and if protocol.rehearses is some(whole) { finding.saw_broken(whole) }
-  }
-
-  // So is a tear under a lock, whatever the undo copy held, unless a saver could have left it.
-  claim if race is :saving(protocol)
-      and round.has_every_save
-      and round.turns.any(turn => turn.outcome is :torn or turn.used_undo) {
-    if protocol.rehearses is some(whole) { finding.saw_broken(whole) }
   }
 
   // If what stopped a racer was itself a violation, such as a refused lock, that's recorded.
@@ -278,7 +271,7 @@ fn cause(race: Race, symptom: Symptom, is_explained: Bool) -> Behavior? {
     :saving(protocol) => match symptom {
       :stale => if is_explained { none } else { :writes_visible }
       :shared_lock => protocol.lock?.excludes
-      :missing | :damaged | :invented => protocol.keeps_whole
+      :missing | :torn | :invented => protocol.keeps_whole
     }
   }
 }

@@ -3,7 +3,7 @@ import unix { FakeMachine, FakeProcess, FileControl, FileInfo, Machine, Process 
 import ./bad_reads { BadRead, Spoil }
 import ./fixtures { TickingClock, with_storage }
 import ./records { Record }
-import ./samples { broken_behaviors, finding_for, turn }
+import ./samples { broken_behaviors, finding_for, load_turn, turn }
 
 with Fs, Disk, FileInfo, FileControl = FakeDisk.new(),
   Process = FakeProcess.new(),
@@ -15,7 +15,9 @@ fn blamed(protocol: Protocol, round: Round, flaws: [records.Flaw] = []) -> List<
   broken_behaviors(finding)
 }
 
-fn missed_save() -> Round { Round { turns: [turn(0, :saved, 0), turn(1, :saw(0), 10)] } }
+fn missed_save() -> Round {
+  Round { turns: [turn(0, :saved, 0), load_turn(1, :whole(0), 10)] }
+}
 
 test "a stale read counts against visibility, unless the journal lost the record" {
   expect blamed(:bare_rename, missed_save()) == [Behavior.writes_visible]
@@ -25,7 +27,7 @@ test "a stale read counts against visibility, unless the journal lost the record
 
 test "what one process saw still counts when another breaks off" {
   round = Round {
-    turns: [turn(1, :missing, 0), turn(1, :saw(7), 10)],
+    turns: [load_turn(1, :missing, 0), load_turn(1, :whole(7), 10)],
     troubles: [
       Trouble { message: "lost" },
       Trouble { message: "stale", violates: :open_file_survives },
@@ -37,9 +39,10 @@ test "what one process saw still counts when another breaks off" {
 
 test "a rehearsal's failure counts against its cause too" {
   expect blamed(:replace, missed_save()) == [Behavior.writes_visible, :replace_works]
-  expect blamed(:replace, Round { turns: [turn(1, :missing, 0)] })
+  expect blamed(:replace, Round { turns: [load_turn(1, :missing, 0)] })
     == [Behavior.atomic_rename, :replace_works]
-  expect blamed(:rewrite, Round { turns: [turn(1, :damaged, 0)] }) == [Behavior.rewrite_works]
+  expect blamed(:rewrite, Round { turns: [load_turn(1, :torn(:impossible), 0)] })
+    == [Behavior.rewrite_works]
   expect blamed(:journal, Round {}, [records.Flaw { count: 1, description: "lost" }])
     == [Behavior.atomic_append, :journal_works]
 }
@@ -54,7 +57,7 @@ test "an update that's lost under a shared lock is the lock's fault" {
 test "an overlap with a preempted process doesn't count, but what it showed does" {
   ran_freely = each(false, true)
   save = Turn { ..turn(0, :saved, 0), ran_freely: true }
-  load = Turn { ..turn(1, :damaged, 2), ran_freely }
+  load = Turn { ..load_turn(1, :torn(:impossible), 2), ran_freely }
   var finding = Finding { experiment: :overwrite_race }
   judge(:saving(:bare_overwrite), Round { turns: [save, load] }, [], edit finding)
   expect finding.telling == if ran_freely { 1 } else { 0 }
@@ -63,7 +66,7 @@ test "an overlap with a preempted process doesn't count, but what it showed does
 
 test "a crowded race goes on for its whole second, however many overlaps it has" {
   free = Turn { ..turn(0, :saved, 0), whole: Span { start: 0, end: 8000 }, ran_freely: true }
-  preempted = Turn { ..turn(1, :saw(1), 0), whole: Span { start: 9000, end: 11_000 } }
+  preempted = Turn { ..load_turn(1, :whole(1), 0), whole: Span { start: 9000, end: 11_000 } }
   var finding = Finding { experiment: :overwrite_race, trials: 9000, telling: 2000 }
   note_time([free, preempted], edit finding)
   expect (finding.turn_micros, finding.preempted_micros) == (10, 2)
@@ -133,7 +136,7 @@ test "however a round ends, the journal is blamed just if it lost an append that
       if append.is_lost { is_loss_known = true }
     }
 
-    round.turns.push(turn(2, :saw(kept), 20 * at - 999_990))
+    round.turns.push(load_turn(2, :whole(kept), 20 * at - 999_990))
   }
 
   unreported = Record { writer: 1, number: numbers[1] + 1 }.encode(64)

@@ -3,6 +3,7 @@ import ./catalog { Behavior, Experiment, Method }
 import ./evidence { Finding }
 import ./pool { Pool, Source }
 import ./protocols { Protocol }
+import ./readings { Reading }
 import ./site { Site }
 import ./survey { Effort, Survey }
 import ./turns { Outcome, Span, Turn }
@@ -60,6 +61,10 @@ pub fn turn(process: Int, outcome: Outcome, start: Int, length: Int = 5) -> Turn
     contested: span,
     held: if outcome is :locked { span } else { none },
   }
+}
+
+pub fn load_turn(process: Int, reading: Reading, start: Int, length: Int = 5) -> Turn {
+  Turn { ..turn(process, :loaded, start, length), reading }
 }
 
 // An empty finding for the experiment that races or kills this way of saving.

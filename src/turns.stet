@@ -4,6 +4,7 @@
 // a load has to see at least the saves that ended before it began, and at most those that began
 // before it ended. That one rule covers every strategy. Under a lock, a turn begins once it has the
 // lock and ends as it lets go, and an update is a load as well as a save.
+import ./readings { Reading }
 
 // In nanoseconds.
 pub data Span { start: Int, end: Int }
@@ -13,14 +14,9 @@ fn Span.overlaps(self, other: Span) -> Bool { @start < other.end and other.start
 
 pub type Outcome =
   | saved
-  | saw(Int)  // a load found this count
-  | missing   // a load found no file
-  | damaged   // a load found no whole value
-  | torn      // a load under a lock found none in the main file, and had yet to try the undo copy
-  | locked    // a lock was won, and then released
-  | refused   // a lock wasn't won
-
-pub fn Outcome.is_bad_read(self) -> Bool { self is :missing | :damaged | :torn }
+  | loaded   // it only read, as does an update that finds no count to add to
+  | locked   // a lock was won, and then released
+  | refused  // a lock wasn't won
 
 // One thing that a process did.
 pub data Turn {
@@ -29,8 +25,7 @@ pub data Turn {
   whole: Span,
   contested: Span,           // the part that's under test, such as just the rename of a save
   held: Span? = none,        // from after a lock was granted until before it was released
-  built_on: Int? = none,     // the count that an update loaded, and added 1 to
-  used_undo: Bool = false,   // it found the main file torn or empty, and read the undo copy
+  reading: Reading? = none,  // what a load found, or the load that an update begins with
   ran_freely: Bool = false,  // its process is known not to have been preempted during it
 }
 
@@ -38,14 +33,6 @@ fn Turn.is_change(self) -> Bool { @outcome is :saved | :locked }
 
 // When it could have been using the file. A wait for the lock is no part of that.
 fn Turn.access(self) -> Span { @held else @whole }
-
-pub fn Turn.found(self, outcome: Outcome) -> Bool {
-  @outcome == outcome or (outcome is :torn and @used_undo)
-}
-
-fn Turn.count_seen(self) -> Int? {
-  if @outcome is :saw(count) { count } else { @built_on }
-}
 
 // Two loads can't disturb each other, and nor can two turns of one process.
 fn Turn.races(self, other: Turn) -> Bool {
@@ -110,32 +97,39 @@ pub fn count_overlaps(turns: [Turn]) -> Size {
 pub table Symptom | description: Str {
   shared_lock     | "two processes held the lock at once"
   missing         | "a reader found no file"
-  damaged         | "a reader found a torn or empty value"
+  torn            | "a reader found a torn or empty value"
   stale           | "a reader missed a save that had already finished"
   invented        | "a reader saw a save that hadn't begun"
+}
+
+pub spec fn found_no_file(turn: Turn) -> Bool {
+  turn.reading is some(:missing | :torn(:copy_missing))
+}
+
+pub spec fn found_unexcused_tear(turn: Turn, has_every_save: Bool) -> Bool {
+  turn.reading is some(:torn(:impossible)) or (has_every_save and turn.reading is some(:torn(_)))
 }
 
 // Returns a symptom for each time that something went wrong. If a saver died or broke off, pass
 // false for `has_every_save`, since a load may rightly have seen a save that no turn records, or a
 // tear that the undo copy is there to repair.
 pub fn symptoms(turns: [Turn], has_every_save: Bool) -> List<Symptom> {
-  claim result.has(:missing) == turns.any(turn => turn.outcome is :missing)
-  claim result.has(:damaged) == turns.any(turn => {
-    turn.outcome is :damaged or (has_every_save and (turn.outcome is :torn or turn.used_undo))
-  })
+  claim result.has(:missing) == turns.any(turn => found_no_file(turn))
+  claim result.has(:torn) == turns.any(turn => found_unexcused_tear(turn, has_every_save))
 
   saves = turns.filter(turn => turn.outcome is :saved).sorted_by(save => save.access().end)
   starts = saves.map(save => save.whole.start).sorted()
   least = least_counts(saves)
   var found = List.filled(count_shared_holds(turns), Symptom.shared_lock)
   for turn in turns {
-    if turn.outcome is :missing { found.push(:missing) }
-    if turn.outcome is :damaged or (has_every_save and turn.found(:torn)) { found.push(:damaged) }
-    count = turn.count_seen() else continue
+    reading = turn.reading else continue
+    if reading.found_no_file() { found.push(:missing) }
+    if reading.counts_as_tear(has_every_save) { found.push(:torn) }
+    count = reading.count() else continue
     finished = saves.partition_point(save => save.access().end < turn.access().start)
 
     // Between updates the undo copy is one save behind, which is no fault of its own.
-    if count < least[finished] - (if turn.used_undo { 1 } else { 0 }) {
+    if count < least[finished] - (if reading is :torn(_) { 1 } else { 0 }) {
       found.push(:stale)
     } else if has_every_save and count > starts.partition_point(start => start <= turn.whole.end) {
       found.push(:invented)
@@ -151,8 +145,8 @@ pub fn symptoms(turns: [Turn], has_every_save: Bool) -> List<Symptom> {
 fn least_counts(saves: [Turn]) -> List<Int> {
   var counts: List<Int> = [0], count = 0
   for save in saves {
-    if not save.used_undo { count += 1 }
-    if save.built_on is some(loaded) { count = max(count, loaded + 1) }
+    if save.reading is not some(:torn(_)) { count += 1 }
+    if save.reading?.count() is some(loaded) { count = max(count, loaded + 1) }
     counts.push(count)
   }
 

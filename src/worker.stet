@@ -8,9 +8,10 @@ import tasks
 import ./faults { Fault }
 import ./preemption { Diary }
 import ./protocols { Protocol }
+import ./readings { Reading, Witness }
 import ./records { Record }
 import ./storage { File, Lock, LockKind, Storage, Trouble }
-import ./turns { Outcome, Span, Turn }
+import ./turns { Span, Turn }
 import ./workspace { Token, Workspace }
 
 // These bound a round's memory, and the size of a journal.
@@ -34,7 +35,7 @@ pub type Role = save(Protocol) | load(Protocol) | contend(LockKind)
 pub type Reply =
   | done
   | refused
-  | witnessed(Outcome)  // a racer has had this kind of bad read, for the first time in this round
+  | witnessed(Reading)  // a racer has just had this bad read
   | raced(RacerResult)
   | began   // a save has begun
   | saved   // a save has finished
@@ -132,15 +133,15 @@ fn end_step(edit steps: Int, pause_at: Int?) {
 }
 
 fn race(role: Role, process: Int, span: Span, edit storage: Storage, edit diary: Diary) {
-  var told = List<Outcome>()
+  var witness = Witness()
   match role {
     :save(protocol) => repeat(span, max_saves(protocol), number => {
       record = Record { writer: process, number }
-      diary.add(protocol.save(edit storage, record, () => {}, seen => witness(seen, edit told)))
+      diary.add(protocol.save(edit storage, record, () => {}, seen => tell(seen, edit witness)))
       give_way(protocol)
     })
     :load(protocol) => repeat(span, max_turns, number => {
-      diary.add(protocol.load(edit storage, process, seen => witness(seen, edit told)))
+      diary.add(protocol.load(edit storage, process, seen => tell(seen, edit witness)))
       give_way(protocol)
 
       // Cached loads can be so quick that they'd all be over before one slow save is.
@@ -156,13 +157,10 @@ fn race(role: Role, process: Int, span: Span, edit storage: Storage, edit diary:
   }
 }
 
-// Reports a missing or torn value at once, in case this process never finishes its round. One of
-// each kind is enough for a verdict, and more could fill the pipe and stall the race.
-fn witness(outcome: Outcome, edit told: List<Outcome>) {
-  if outcome.is_bad_read() and not told.has(outcome) {
-    send(:witnessed(outcome))
-    told.push(outcome)
-  }
+// Reports a missing or torn value at once, in case this process never finishes its round. What the
+// witness keeps is enough for a verdict, and more could fill the pipe and stall the race.
+fn tell(reading: Reading, edit witness: Witness) {
+  if witness.note(reading) { send(:witnessed(reading)) }
 }
 
 // Locks aren't fair, so a process that came straight back could starve the others.
