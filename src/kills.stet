@@ -41,7 +41,7 @@ pub fn lock_holder(
 
       _ = workers[0].kill()
       is_freed = storage.wait_for_lock(lock, release_limit)
-      finding.check(is_freed, "a lock was still held {release_limit} after its holder was killed")
+      finding.check(is_freed, Harm.lock_kept.description)
     })
 
     if finding.saw_broken(finding.experiment.tests) { break }  // Each repeat would be a long wait.
@@ -75,28 +75,6 @@ fn Progress.note(edit self, reply: Reply) {
 
   if reply is :saved { @saved += 1 }
   if reply is :began | :saved { @is_mid_save = reply is :began }
-}
-
-// Which of the first `finished` saves aren't among those that were `found`.
-fn missing_from(found: [Int], finished: Int) -> List<Int> {
-  Set.of(saves_up_to(finished)).difference(Set.of(found)).keys()
-}
-
-fn share_any(a: [Int], b: [Int]) -> Bool { Set.of(a).has_any(Set.of(b)) }
-
-// What the files held just before a kill, and the finished saves that they seemed to lack. The kill
-// answers only for `saves`.
-data Look { saves: List<Int> = [], missed: List<Int> = [] }
-
-fn Look.new(take saves: List<Int>, progress: Progress, is_paused: Bool) -> Look {
-  missed = missing_from(saves, progress.saved)
-  if is_paused { return Look { saves, missed } }
-
-  // A running writer may append again before the kill lands. Where each append overwrites the last,
-  // that loses a record that was just seen, so none is relied on past a gap.
-  var intact = 0
-  while saves.get(intact) == intact + 1 { intact += 1 }
-  Look { saves: saves[..intact], missed }
 }
 
 // Kills a writer at each step of its first two saves, and then at random moments, which can also
@@ -166,6 +144,58 @@ fn await_random_moment(edit worker: Worker, edit progress: Progress) {
   _ = tasks.sleep((Clock.monotonic() - start) * Random.below(2000) / 1000)
 }
 
+// All that a rehearsal can find wrong.
+table Harm             | description: Text {
+  missing_read         | Symptom.missing.description
+  torn_read            | Symptom.torn.description
+  stale_read           | Symptom.stale.description
+  missed_by_look       | "a finished save was missing just before a kill"
+  shown_by_kill        | "a finished save was missing until its writer was killed"
+  lock_kept            | "a lock was still held {release_limit} after its holder was killed"
+  unrepeatable_load    | "a load went wrong after a kill, and couldn't be repeated"
+  lost_by_kill         | "a finished save was gone after a kill"
+  never_there          | "a finished save was missing, and hadn't been seen before the kill"
+  left_no_file         | "a kill left no file"
+  left_torn            | "a kill left a torn or empty value"
+  left_extra_save      | "a kill left a save that hadn't begun"
+  left_disorder        | "a kill left records that were repeated or out of order"
+  next_save_miscounted | "the first save after a kill didn't read back"
+  next_save_unreadable | "the first save after a kill didn't read back"
+}
+
+// The behavior behind it, if that can be told.
+fn Harm.cause(self, protocol: Protocol) -> Behavior? {
+  match self {
+    :missing_read | :torn_read | :left_no_file | :next_save_unreadable => protocol.keeps_whole
+    :stale_read | :shown_by_kill => :writes_visible
+    :lock_kept => protocol.lock?.freed_by_kill
+    :lost_by_kill => :writes_survive_kill
+    :left_disorder => :atomic_append
+    :missed_by_look | :unrepeatable_load | :never_there => none
+    :left_torn | :left_extra_save | :next_save_miscounted => none
+  }
+}
+
+// Counts it against the rehearsal, and against its cause.
+fn blame(harm: Harm, protocol: Protocol, edit finding: Finding) {
+  // The rehearsal was charged for that save when the look missed it.
+  rehearsal = if harm is :shown_by_kill { none } else { protocol.rehearses }
+  finding.charge([rehearsal, harm.cause(protocol)], harm.description)
+}
+
+// Which of the first `finished` saves aren't among those that were `found`.
+fn missing_from(found: [Int], finished: Int) -> List<Int> {
+  Set.of(saves_up_to(finished)).difference(Set.of(found)).keys()
+}
+
+fn share_any(a: [Int], b: [Int]) -> Bool { Set.of(a).has_any(Set.of(b)) }
+
+// What the files held just before a kill.
+data Look {
+  saves: List<Int> = [],   // the kill is to blame if one of these is gone afterward
+  missed: List<Int> = [],  // the look was stale if one of these is there afterward
+}
+
 // Reads the files just before a kill, with no lock.
 fn look(
   protocol: Protocol,
@@ -175,39 +205,32 @@ fn look(
   edit finding: Finding,
 ) -> Look {
   seen = protocol.find_saves(edit storage)
-  if seen.reading.count() is none {
-    // A save that's made in place may be half written, but no save takes the file away.
-    if seen.reading.found_no_file() or protocol.keeps_whole is :atomic_rename {
-      charge_bad_read(
-        protocol,
-        if seen.reading.found_no_file() { :missing } else { :torn },
-        edit finding,
-      )
-    }
+  is_torn = seen.reading is :torn(_)
 
-    return Look {}
+  // A save that's made in place may be half written, but no save takes the file away.
+  if seen.reading.found_no_file() { blame(:missing_read, protocol, edit finding) }
+  if is_torn and protocol.saves_by_renaming { blame(:torn_read, protocol, edit finding) }
+  if seen.reading.count() is none { return Look {} }
+
+  missed = missing_from(seen.saves, progress.saved)
+  if not missed.is_empty() { blame(:missed_by_look, protocol, edit finding) }
+  Look {
+    saves: if is_paused { seen.saves } else { before_first_gap(seen.saves) },
+
+    // A tear that's seen without the lock says nothing about what's visible.
+    missed: if is_torn { [] } else { missed },
   }
-
-  var before = Look(seen.saves, progress, is_paused)
-  if not before.missed.is_empty() {
-    finding.charge([protocol.rehearses], "a finished save was missing just before a kill")
-  }
-
-  // A tear that's seen without the lock says nothing about what's visible.
-  if seen.reading is :torn(_) { before.missed.clear() }
-  before
 }
 
-// Counts a read that found no whole value as the strategy's race would.
-fn charge_bad_read(protocol: Protocol, symptom: Symptom, edit finding: Finding) {
-  finding.charge([protocol.rehearses, protocol.keeps_whole], symptom.description)
+// A running writer may append again before the kill lands. Where each append overwrites the last,
+// that loses a record that was just seen, so none is relied on past a gap.
+fn before_first_gap(saves: [Int]) -> List<Int> {
+  var intact = 0
+  while saves.get(intact) == intact + 1 { intact += 1 }
+  saves[..intact]
 }
 
-fn charge_stale_read(protocol: Protocol, edit finding: Finding) {
-  finding.charge([protocol.rehearses, :writes_visible], Symptom.stale.description)
-}
-
-// Does what a restarted program would: loads, saves, and loads again.
+// Does what a restarted program would: loads, and saves again if what it loaded is sound.
 fn recover(
   protocol: Protocol,
   progress: Progress,
@@ -215,48 +238,23 @@ fn recover(
   edit storage: Storage,
   edit finding: Finding,
 ) {
-  if protocol.lock is some(kind) {
-    lock = storage.open_lock(kind)
-    if not storage.wait_for_lock(lock, release_limit) {
-      message = "a lock was still held {release_limit} after its holder was killed"
-      finding.charge([protocol.rehearses, kind.freed_by_kill], message)
-      fail Trouble { message: "there's no way to recover without the lock" }
-    }
-
-    storage.unlock(lock)
-  }
-
+  await_free_lock(protocol, storage, edit finding)
   loaded = load(protocol, progress.saved, edit storage, edit finding)
-  if share_any(before.missed, loaded.saves) {
-    finding.add_violation(
-      :writes_visible,
-      "a finished save was missing until its writer was killed",
-    )
+  if share_any(before.missed, loaded.saves) { blame(:shown_by_kill, protocol, edit finding) }
+  match audit(protocol, progress, before, loaded) {
+    some(harm) => blame(harm, protocol, edit finding)
+    none => save_again(protocol, progress, loaded.reading, edit storage, edit finding)
+  }
+}
+
+fn await_free_lock(protocol: Protocol, storage: Storage, edit finding: Finding) {
+  lock = storage.open_lock(protocol.lock else return)
+  if not storage.wait_for_lock(lock, release_limit) {
+    blame(:lock_kept, protocol, edit finding)
+    fail Trouble { message: "there's no way to recover without the lock" }
   }
 
-  audited = if protocol.is_journal { audit_journal(progress, before, loaded) } else { none }
-  if (audited else harm(protocol, progress, before, loaded.reading)) is some((cause, description)) {
-    return finding.charge([protocol.rehearses, cause], description)
-  }
-
-  count = loaded.reading.count() else panic("a load with no count is harm")
-  saving = protocol.save(edit storage, Record { writer: 1, number: count + 1 }, () => {})
-
-  // An update begins with a read of its own.
-  if saving.reading?.count() is some(seen) and seen < progress.saved {
-    return charge_stale_read(protocol, edit finding)
-  }
-
-  // If the kill had left a tear, both would have found it.
-  if (saving.reading is some(:torn(_))) != (loaded.reading is :torn(_)) {
-    charge_bad_read(protocol, :torn, edit finding)
-  }
-
-  reloaded = load(protocol, count + 1, edit storage, edit finding).reading.count()
-  if reloaded != count + 1 {
-    cause: Behavior? = if reloaded is none { protocol.keeps_whole } else { none }
-    finding.charge([protocol.rehearses, cause], "the first save after a kill didn't read back")
-  }
+  storage.unlock(lock)
 }
 
 // Loads after a kill. If the value is torn, or lacks one of the `finished` saves, a second try
@@ -268,18 +266,17 @@ fn load(
   edit finding: Finding,
 ) -> Sighting {
   first = load_once(protocol, edit storage)
-  missed = if first.reading.count() is not none { missing_from(first.saves, finished) } else { [] }
-  if first.reading is not :torn(:impossible) and missed.is_empty() { return first }
+  was_torn = first.reading is :torn(:impossible)
+  missed = if first.reading.count() is none { [] } else { missing_from(first.saves, finished) }
+  if not was_torn and missed.is_empty() { return first }
+
   second = load_once(protocol, edit storage) catch trouble {
-    finding.charge([protocol.rehearses], "a load went wrong after a kill, and couldn't be repeated")
+    blame(:unrepeatable_load, protocol, edit finding)
     fail trouble
   }
 
-  if first.reading is :torn(:impossible) and second.reading.count() is not none {
-    charge_bad_read(protocol, :torn, edit finding)
-  }
-
-  if share_any(missed, second.saves) { charge_stale_read(protocol, edit finding) }
+  if was_torn and second.reading.count() is not none { blame(:torn_read, protocol, edit finding) }
+  if share_any(missed, second.saves) { blame(:stale_read, protocol, edit finding) }
   second
 }
 
@@ -288,43 +285,65 @@ fn load_once(protocol: Protocol, edit storage: Storage) -> Sighting {
   Sighting.of_counter(protocol.load(edit storage, 1).reading else panic("a load reads"))
 }
 
-// What's wrong with what a kill left, and the behavior at fault if that can be told.
-type Harm = (Behavior?, Str)
-
-fn blame_for(missing: [Int], before: Look) -> Harm {
-  if share_any(missing, before.saves) {
-    (:writes_survive_kill, "a finished save was gone after a kill")
-  } else {
-    (none, "a finished save was missing, and hadn't been seen before the kill")
-  }
+// What's wrong with what a kill left, if anything.
+fn audit(protocol: Protocol, progress: Progress, before: Look, loaded: Sighting) -> Harm? {
+  in_records = if protocol.is_journal { audit_journal(progress, before, loaded) } else { none }
+  in_records else audit_count(progress, before, loaded.reading)
 }
 
 // A journal's count doesn't say which records it has, so one could stand in for another.
 fn audit_journal(progress: Progress, before: Look, loaded: Sighting) -> Harm? {
-  count = loaded.reading.count() else return none
+  count = try loaded.reading.count()
   missing = missing_from(loaded.saves, progress.saved)
-  if not missing.is_empty() { return blame_for(missing, before) }
-  if loaded.saves == saves_up_to(count) { return none }
-  (:atomic_append, "a kill left records that were repeated or out of order")
+  if not missing.is_empty() { return explain_loss(missing, before) }
+  if loaded.saves == saves_up_to(count) { none } else { :left_disorder }
 }
 
-fn harm(protocol: Protocol, progress: Progress, before: Look, loaded: Reading) -> Harm? {
+fn audit_count(progress: Progress, before: Look, loaded: Reading) -> Harm? {
   // Every finished save has to be counted, and the one that was under way may be.
   claim (result is none)
     == (loaded is :whole(count) | :torn(:restored(count))
       and (count == progress.saved or (progress.is_mid_save and count == progress.saved + 1)))
 
-  if loaded.found_no_file() { return (protocol.keeps_whole, "a kill left no file") }
-  count = loaded.count() else return (none, "a kill left a torn or empty value")
-  if count < progress.saved {
-    return blame_for(missing_from(saves_up_to(count), progress.saved), before)
+  match loaded.count() {
+    some(count) if count < progress.saved =>
+      explain_loss(missing_from(saves_up_to(count), progress.saved), before)
+    some(count) if count == progress.saved => none
+    some(count) if progress.is_mid_save and count - 1 == progress.saved => none
+    some(_) => :left_extra_save
+    none => if loaded.found_no_file() { :left_no_file } else { :left_torn }
+  }
+}
+
+fn explain_loss(missing: [Int], before: Look) -> Harm {
+  if share_any(missing, before.saves) { :lost_by_kill } else { :never_there }
+}
+
+// Makes the first save after a kill, and reads it back.
+fn save_again(
+  protocol: Protocol,
+  progress: Progress,
+  loaded: Reading,
+  edit storage: Storage,
+  edit finding: Finding,
+) {
+  next = 1 + (loaded.count() else panic("the audit refuses a load with no count"))
+  saving = protocol.save(edit storage, Record { writer: 1, number: next }, () => {})
+
+  // An update begins with a read of its own.
+  if saving.reading is some(own) {
+    if own.count() is some(seen) and seen < progress.saved {
+      return blame(:stale_read, protocol, edit finding)
+    }
+
+    // If the kill had left a tear, both would have found it.
+    if (own is :torn(_)) != (loaded is :torn(_)) { blame(:torn_read, protocol, edit finding) }
   }
 
-  if count == progress.saved or (progress.is_mid_save and count - 1 == progress.saved) {
-    return none
+  match load(protocol, next, edit storage, edit finding).reading.count() {
+    some(count) => if count != next { blame(:next_save_miscounted, protocol, edit finding) }
+    none => blame(:next_save_unreadable, protocol, edit finding)
   }
-
-  (none, "a kill left a save that hadn't begun")
 }
 
 test "a kill that fell between saves isn't mid-save" {

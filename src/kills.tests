@@ -137,7 +137,10 @@ test "in any rehearsal, a kill is blamed just if it left fewer saves than were t
 test "a record that the next append overwrote, after the look, wasn't lost by the kill" {
   var finding = Finding { experiment: :journal_kill }
   with_storage([], storage => {
-    before = Look([2], Progress { saved: 1 }, is_paused: false)
+    _ = storage.create(:main, Record { writer: 0, number: 2 }.encode(64))
+    var of_look = copy finding
+    before = look(:journal, Progress { saved: 1 }, false, edit storage, edit of_look)
+    storage.reset()
     _ = storage.create(:main, Record { writer: 0, number: 3 }.encode(64))
     recover(:journal, Progress { saved: 3 }, before, edit storage, edit finding)
   })

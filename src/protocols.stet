@@ -20,16 +20,16 @@ const lock_patience = 30s
 
 // `savers` is how many processes save at once. `keeps_whole` is the behavior that's at fault if a
 // load finds no whole value, and `rehearses` is the one that says that the whole strategy works.
-pub table Protocol | savers: Size | is_journal: Bool | keeps_whole: Behavior
-    | rehearses: Behavior? = none | lock: LockKind? = none {
-  bare_rename    | 1 | false | :atomic_rename
-  bare_overwrite | 1 | false | :atomic_overwrite
-  bare_append    | 3 | true  | :atomic_append
-  replace        | 1 | false | :atomic_rename      | :replace_works
-  journal        | 2 | true  | :atomic_append      | :journal_works
-  flock_update   | 2 | false | :flock_update_works | :flock_update_works | :flock
-  range_update   | 2 | false | :range_update_works | :range_update_works | :range
-  rewrite        | 1 | false | :rewrite_works      | :rewrite_works
+pub table Protocol | savers: Size | is_journal: Bool | saves_by_renaming: Bool
+    | keeps_whole: Behavior | rehearses: Behavior? = none | lock: LockKind? = none {
+  bare_rename    | 1 | false | true  | :atomic_rename
+  bare_overwrite | 1 | false | false | :atomic_overwrite
+  bare_append    | 3 | true  | false | :atomic_append
+  replace        | 1 | false | true  | :atomic_rename      | :replace_works
+  journal        | 2 | true  | false | :atomic_append      | :journal_works
+  flock_update   | 2 | false | false | :flock_update_works | :flock_update_works | :flock
+  range_update   | 2 | false | false | :range_update_works | :range_update_works | :range
+  rewrite        | 1 | false | false | :rewrite_works      | :rewrite_works
 }
 
 // The time in nanoseconds, which is the same for every process.
@@ -287,7 +287,7 @@ pub fn Protocol.load(
     whole: Span { start, end: fetching.end },
 
     // A rename can only catch a reader out while it's looking up the name.
-    contested: if @keeps_whole is :atomic_rename { opening } else { fetching },
+    contested: if @saves_by_renaming { opening } else { fetching },
     reading,
   }
 }

@@ -1,4 +1,5 @@
-// What a read of the counter found, and when a tear counts in a race.
+// What a read of the counter found, and when a tear counts in a race. kills.stet says when one
+// counts around a kill.
 //
 // A tear is a main file that holds no whole value, which includes an empty one. An update keeps an
 // undo copy to fall back on, and the other ways of saving keep none.
