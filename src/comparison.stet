@@ -74,7 +74,7 @@ fn behavior_rows(a: Survey, b: Survey) -> Rows {
     label(behavior.name),
     verdicts.standing(behavior, a.findings).word,
     verdicts.standing(behavior, b.findings).word,
-    report.cite(behavior, both),
+    report.cite(behavior, report.seen_broken_by(behavior, both)),
   ])
 }
 

@@ -30,23 +30,11 @@ pub fn render(parts: [Part], judged: [Verdict], pool: Pool) -> Text {
   if not thin.is_empty() { page.line() }
   report.add_thin_races(edit page, thin)
 
-  add_verdicts(edit page, parts, judged)
+  named = List.filled_by(parts.size, at => (parts[at].name, judged[at]))
+  report.add_verdicts(edit page, "part", named, caveat: "The parts themselves were not rehearsed.")
   add_reasons(edit page, parts, judged, pool)
   if not left.is_empty() { add_next(edit page, folder, left, pool) }
   page.text
-}
-
-fn add_verdicts(edit page: Page, parts: [Part], judged: [Verdict]) {
-  page.heading("Verdicts")
-  var rows: List<List<Text>> = [["PART", "RACES AND KILLS", "POWER LOSS"]]
-  for at, part in parts { rows.push([part.name, judged[at].name, "not tested"]) }
-  page.columns(rows)
-  page.line()
-  page.paragraph(
-    "Supported means that all that a part relies on was put to the test and never broke, which is evidence and not proof. The parts themselves were not rehearsed. Every process ran on one machine, so this says nothing about clients on several."
-  )
-  page.line()
-  page.paragraph(report.power_loss_notice)
 }
 
 fn add_reasons(edit page: Page, parts: [Part], judged: [Verdict], pool: Pool) {
@@ -62,31 +50,16 @@ fn add_reasons(edit page: Page, parts: [Part], judged: [Verdict], pool: Pool) {
   }
 }
 
-// Names the experiments that saw a behavior break, each with its survey, or else those that test
-// it.
+// Each experiment that saw the behavior break is named with its survey.
 fn cite(behavior: Behavior, pool: Pool) -> Text {
-  var cited = List<Text>()
-  for source in pool.sources {
-    for finding in source.survey.findings {
-      if finding.saw_broken(behavior) {
-        cited.push("{label(finding.experiment.name)} in {source.name}")
-      }
-    }
-  }
-
-  if cited.is_empty() {
-    cited = behavior.experiments().map(experiment => label(experiment.name))
-  }
-
-  "see " + cited.join(", ")
+  report.cite(behavior, pool.sources.flat_map(source => {
+    report.seen_broken_by(behavior, source.survey.findings).map(name => "{name} in {source.name}")
+  }))
 }
 
 fn add_next(edit page: Page, folder: Str, experiments: [Experiment], pool: Pool) {
-  var command = "surveyor survey {report.shell_word(folder)}"
-  for experiment in experiments { command.add(" --only {label(experiment.name)}") }
-  if assessment.next_effort(experiments, pool) is some(effort) { command.add(" --effort {effort}") }
-
+  effort = assessment.next_effort(experiments, pool)
   page.heading("Next")
   page.line("Run this with --save, and check again with that survey added.")
-  page.line("  {command}")
+  page.line("  {report.survey_command(folder, experiments, effort)}")
 }

@@ -1,12 +1,14 @@
 // Words a survey for its reader: the verdicts first, then the reasons, then the experiments.
+// The pub functions are the pieces that other reports share.
 import printf
 import system
 import time
 import ./catalog { Behavior, Experiment, Strategy, label }
 import ./evidence { Finding }
+import ./faults { Fault }
 import ./page { Page }
-import ./survey { Survey }
-import ./verdicts
+import ./survey { Effort, Survey }
+import ./verdicts { Verdict }
 
 // This is all that any report says about power loss, and it doesn't depend on the survey.
 pub const power_loss_notice = "Power loss was not tested, and no verdict covers it. A killed process leaves the kernel's cache intact, and a sync that reports success may not have reached the device."
@@ -16,23 +18,10 @@ pub fn render(survey: Survey) -> Text {
   page.line("Survey of {survey.site.folder}")
   add_circumstances(edit page, survey)
 
-  page.heading("Verdicts")
-  var rows: List<List<Text>> = [["STRATEGY", "RACES AND KILLS", "POWER LOSS"]]
-  for strategy in Strategy.all {
-    rows.push([
-      label(strategy.name),
-      verdicts.verdict(strategy, survey.findings).name,
-      "not tested",
-    ])
-  }
-
-  page.columns(rows)
-  page.line()
-  page.paragraph(
-    "Supported means that all that a strategy relies on was put to the test and never broke, which is evidence and not proof. One violation refutes it. Every process ran on one machine, so this says nothing about clients on several."
+  judged = Strategy.all.map(
+    strategy => (label(strategy.name), verdicts.verdict(strategy, survey.findings))
   )
-  page.line()
-  page.paragraph(power_loss_notice)
+  add_verdicts(edit page, "strategy", judged, caveat: "One violation refutes it.")
 
   page.heading("Reasons")
   for strategy in Strategy.all { add_reasons(edit page, strategy, survey.findings) }
@@ -84,24 +73,43 @@ pub fn add_interruption_and_faults(edit page: Page, survey: Survey) {
   }
 }
 
+// The table of verdicts, and what they do and don't mean. `kind` is what was judged.
+pub fn add_verdicts(edit page: Page, kind: Str, judged: [(Text, Verdict)], caveat: Str) {
+  page.heading("Verdicts")
+  var rows: List<List<Text>> = [[kind.upper_ascii(), "RACES AND KILLS", "POWER LOSS"]]
+  for (name, verdict) in judged { rows.push([name, verdict.name, "not tested"]) }
+  page.columns(rows)
+  page.line()
+  page.paragraph(
+    "Supported means that all that a {kind} relies on was put to the test and never broke, which is evidence and not proof. {caveat} Every process ran on one machine, so this says nothing about clients on several."
+  )
+  page.line()
+  page.paragraph(power_loss_notice)
+}
+
 fn add_reasons(edit page: Page, strategy: Strategy, findings: [Finding]) {
   page.line()
   page.line("{label(strategy.name)}: {verdicts.verdict(strategy, findings).name}")
   page.paragraph(strategy.recipe, indent: 2)
   rows: List<List<Text>> = strategy.relies_on().map(behavior => {
     standing = verdicts.standing(behavior, findings)
-    [standing.word, label(behavior.name), cite(behavior, findings)]
+    [standing.word, label(behavior.name), cite(behavior, seen_broken_by(behavior, findings))]
   })
 
   page.columns(rows, indent: 4)
 }
 
-// Names the experiments that saw a behavior break, or else those that test it.
-pub fn cite(behavior: Behavior, findings: [Finding]) -> Text {
-  witnesses =
-    findings.filter(finding => finding.saw_broken(behavior)).map(finding => finding.experiment)
-  cited = if witnesses.is_empty() { behavior.experiments() } else { witnesses }
-  "see " + cited.map(experiment => label(experiment.name)).join(", ")
+// The names of the experiments that saw a behavior break.
+pub fn seen_broken_by(behavior: Behavior, findings: [Finding]) -> List<Text> {
+  findings.filter_map(finding => {
+    if finding.saw_broken(behavior) { label(finding.experiment.name) } else { none }
+  })
+}
+
+// Points to where a behavior broke, or if it never did, to the experiments that test it.
+pub fn cite(behavior: Behavior, broke_in: [Text]) -> Text {
+  if not broke_in.is_empty() { return "see " + broke_in.join(", ") }
+  "see " + behavior.experiments().map(experiment => label(experiment.name)).join(", ")
 }
 
 fn add_finding(edit page: Page, survey: Survey, finding: Finding) {
@@ -125,7 +133,8 @@ fn add_finding(edit page: Page, survey: Survey, finding: Finding) {
 
   if finding.trouble is some(why) { page.paragraph("Broke off: {why}.", indent: 2) }
   page.columns(finding.measurements.map(found => [found.subject, found.value]), indent: 4)
-  page.line("  Rerun: {rerun_command(survey, finding)}")
+  effort: Effort? = if survey.effort == 1 { none } else { survey.effort }
+  page.line("  Rerun: {survey_command(survey.site.folder, [experiment], effort, survey.faults)}")
 }
 
 pub fn outcome(finding: Finding) -> Str {
@@ -141,15 +150,21 @@ pub fn tally(finding: Finding) -> Text {
   if is_short { "{counts}, where a clean result needs {method.needed}" } else { counts }
 }
 
-fn rerun_command(survey: Survey, finding: Finding) -> Text {
-  var command =
-    "surveyor survey {shell_word(survey.site.folder)} --only {label(finding.experiment.name)}"
-  if survey.effort != 1 { command.add(" --effort {survey.effort}") }
-  for fault in survey.faults { command.add(" --fault {label(fault.name)}") }
+// Spells the command that runs just these experiments, ready to paste into a shell.
+pub fn survey_command(
+  folder: Str,
+  experiments: [Experiment],
+  effort: Effort?,
+  faults: [Fault] = [],
+) -> Text {
+  var command = "surveyor survey {shell_word(folder)}"
+  for experiment in experiments { command.add(" --only {label(experiment.name)}") }
+  if effort is some(times) { command.add(" --effort {times}") }
+  for fault in faults { command.add(" --fault {label(fault.name)}") }
   command
 }
 
-pub fn shell_word(path: Str) -> Text {
+fn shell_word(path: Str) -> Text {
   bytes = system.raw_name_bytes(path)
   if bytes.all(is_plain) { return path }
   if bytes == path.bytes and printf.replace_control_chars(path) == path {
