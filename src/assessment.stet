@@ -3,7 +3,7 @@ import ./catalog { Behavior, Experiment }
 import ./evidence { Finding }
 import ./plans { Part }
 import ./pool { Pool }
-import ./survey { Effort }
+import ./survey { Effort, max_effort }
 import ./verdicts { Standing, Verdict }
 
 pub fn standing(behavior: Behavior, pool: Pool) -> Standing {
@@ -56,13 +56,13 @@ pub fn left_to_run(parts: [Part], judged: [Verdict], findings: [Finding]) -> Lis
         and (every finding in findings {
           if finding.experiment == race and finding.trouble is none { finding.telling < 200 }
         }) {
-      result.has(race) and is_thin(race, findings) == verdicts.is_settled(race, findings)
+      result.has(race) and is_settled_thinly(race, findings) == verdicts.is_settled(race, findings)
     }
   }
 
   Experiment.all.filter(experiment => {
     is_still_needed(experiment, parts, judged)
-      and (not verdicts.is_settled(experiment, findings) or is_thin(experiment, findings))
+      and (not verdicts.is_settled(experiment, findings) or is_settled_thinly(experiment, findings))
   })
 }
 
@@ -74,8 +74,9 @@ fn is_still_needed(experiment: Experiment, parts: [Part], judged: [Verdict]) -> 
   false
 }
 
-// Unlike in one survey's report, a race that broke some other behavior can be thin.
-pub fn is_thin(experiment: Experiment, findings: [Finding]) -> Bool {
+// Whether it's a race that some survey settled, and none with plenty of overlaps. Unlike
+// `verdicts.passed_thinly`, this takes in a race that broke some other behavior.
+pub fn is_settled_thinly(experiment: Experiment, findings: [Finding]) -> Bool {
   experiment.method is :race
     and verdicts.is_settled(experiment, findings)
     and not findings.any(finding => {
@@ -94,7 +95,7 @@ pub fn next_effort(experiments: [Experiment], pool: Pool) -> Effort? {
     if finished_one and not pool.is_old(source) { Int(source.survey.effort) } else { none }
   })
 
-  min(10 * (try efforts.max()), 1_000_000)
+  min(10 * (try efforts.max()), max_effort)
 }
 
 spec fn any_saw_broken(behavior: Behavior, pool: Pool) -> Bool {

@@ -154,7 +154,7 @@ test "what's left to run agrees with a plain model" (
   pool = pool_of(surveys, since)
   left = left_to_run(parts, judge(parts, pool), pool.recent_findings())
   expect left == wanted
-  expect left.filter(experiment => is_thin(experiment, pool.recent_findings())) == thin
+  expect left.filter(experiment => is_settled_thinly(experiment, pool.recent_findings())) == thin
   expect (next_effort(left, pool) else 0) == min(10 * highest, 1_000_000)
 }
 
@@ -164,7 +164,7 @@ test "a race is thin though it broke another behavior, or had plenty in a run th
   few.findings[Int(Experiment.append_race)].add_violation(:flock_excludes, "two held it")
   broken_off.findings[Int(Experiment.append_race)].trouble = "the disk is full"
   pool = pool_of([few, broken_off])
-  expect is_thin(:append_race, pool.recent_findings())
+  expect is_settled_thinly(:append_race, pool.recent_findings())
   expect next_effort([:append_race], pool) == 10
 }
 

@@ -26,7 +26,7 @@ pub fn render(parts: [Part], judged: [Verdict], pool: Pool) -> Text {
 
   findings = pool.recent_findings()
   left = assessment.left_to_run(parts, judged, findings)
-  thin = left.filter(experiment => assessment.is_thin(experiment, findings))
+  thin = left.filter(experiment => assessment.is_settled_thinly(experiment, findings))
   if not thin.is_empty() { page.line() }
   report.add_thin_races(edit page, thin)
 

@@ -35,7 +35,7 @@ pub fn add_circumstances(edit page: Page, survey: Survey) {
   add_conditions(edit page, survey)
   add_thin_races(
     edit page,
-    survey.findings.filter(verdicts.is_thin).map(finding => finding.experiment),
+    survey.findings.filter(verdicts.passed_thinly).map(finding => finding.experiment),
   )
   add_interruption_and_faults(edit page, survey)
 }

@@ -15,8 +15,11 @@ import ./storage { LockKind, Storage }
 import ./worker { Briefing }
 import ./workspace { Workspace }
 
-// Multiplies the number of trials. The largest would run for months.
-pub type Effort = Int where 1 <= it <= 1_000_000
+// A survey with this effort would run for months.
+pub const max_effort = 1_000_000
+
+// Multiplies the number of trials.
+pub type Effort = Int where 1 <= it <= max_effort
 
 pub data Survey {
   site: Site,

@@ -29,7 +29,7 @@ pub fn is_conclusive(finding: Finding) -> Bool {
 pub const plenty = 200
 
 // Whether it's a race that passed, but on few overlaps. That changes no verdict.
-pub fn is_thin(finding: Finding) -> Bool {
+pub fn passed_thinly(finding: Finding) -> Bool {
   finding.experiment.method is :race
     and finding.violations.is_empty()
     and is_conclusive(finding)
@@ -120,6 +120,6 @@ pub proof fn no_quiet_support(strategy: Strategy, findings: [Finding], race: Exp
   }
 
   claim if verdict(strategy, findings) is :supported {
-    any finding in findings { finding.experiment == race and is_thin(finding) }
+    any finding in findings { finding.experiment == race and passed_thinly(finding) }
   }
 }
