@@ -84,7 +84,7 @@ fn Sketch.survey(self) -> Survey {
 
 fn part_needing(needs: [Tried]) -> Part { Part("a", needs.map(at => tried[at].tests)) }
 
-// The model follows the ticket's words, a survey at a time.
+// The model follows "Checking a plan" in README.md, a survey at a time.
 fn model_settles(survey: Survey, experiment: Experiment, overlaps: Int = 20) -> Bool {
   bar = match experiment.method {
     :race => overlaps

@@ -112,7 +112,7 @@ fn run_survey(folder: Path, options: SurveyOptions) -> u8 {
 fn save(survey: Survey, path: Path) -> Bool {
   text = json.pretty(json.encode(survey)) + "\n"
 
-  // Waiting for hung workers may have used up the 5 s that `as_cleanup` has after Ctrl-C.
+  // Ctrl-C would cancel the save too. It gets its own time, however long hung workers have taken.
   tasks.uncanceled(grace, () => io.save_new(path, text)) catch e {
     io.print_error("surveyor: the survey wasn't saved: {e}")
     return false

@@ -77,7 +77,7 @@ pub fn run_experiment(
 }
 
 fn dispatch(launcher: Launcher, edit storage: Storage, effort: Effort, edit finding: Finding) {
-  match plan(finding.experiment) {
+  match routine_for(finding.experiment) {
     :race(race) => races.run(race, launcher, edit storage, effort, edit finding)
     :kill_holder(kind) => kills.lock_holder(kind, launcher, edit storage, effort, edit finding)
     :kill_saver(protocol) => kills.rehearse(protocol, launcher, edit storage, effort, edit finding)
@@ -92,7 +92,8 @@ fn dispatch(launcher: Launcher, edit storage: Storage, effort: Effort, edit find
   }
 }
 
-type Plan =
+// The code that carries out an experiment.
+type Routine =
   | race(races.Race)
   | kill_holder(LockKind)
   | kill_saver(Protocol)
@@ -105,7 +106,7 @@ type Plan =
   | holes
   | names
 
-table plan(experiment: Experiment) -> Plan {
+table routine_for(experiment: Experiment) -> Routine {
   :rename_race       => :race(:saving(:bare_rename))
   :overwrite_race    => :race(:saving(:bare_overwrite))
   :append_race       => :race(:saving(:bare_append))
@@ -134,9 +135,9 @@ table plan(experiment: Experiment) -> Plan {
   :rewrite_kill      => :kill_saver(:rewrite)
 }
 
-test "each experiment's plan is about the behavior that it's said to test" {
+test "each experiment's routine is about the behavior that it's said to test" {
   experiment = each(Experiment.all)
-  about: (Method, Behavior?) = match plan(experiment) {
+  about: (Method, Behavior?) = match routine_for(experiment) {
     :race(:saving(protocol)) => (:race, protocol.rehearses else protocol.keeps_whole)
     :race(:locking(kind)) => (:race, kind.excludes)
     :kill_holder(kind) => (:kill, kind.freed_by_kill)

@@ -14,7 +14,7 @@ pub type Verdict = supported | refuted | inconclusive
 
 // Whether the experiment ran to its end, with enough telling trials for a clean result to count.
 pub fn is_conclusive(finding: Finding) -> Bool {
-  // The numbers are those of NOTES.md, so that a slip in the catalog's table is refused.
+  // This repeats the numbers that README.md promises, so that a slip in the catalog is refused.
   claim result
     == (finding.trouble is none and match finding.experiment.method {
       :race => finding.telling >= 20
