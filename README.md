@@ -214,7 +214,8 @@ These are only tested:
 These are proved:
 - An experiment that breaks off is recorded as such, along with any violation that stopped it.
 - When a round of saves and loads is judged, one read that found no file or a torn value is recorded as a
-  violation. That leaves out only a round that lost a saver, for a tear whose undo copy wasn't torn too.
+  violation. The proof leaves out a tear under a lock in a round that lost a saver, unless the undo copy
+  was torn too.
 - A save or a load that finishes under a lock had been granted that lock. It reports a torn file even if
   the undo copy is whole.
 - A race counts at most one overlap for every two calls that overlapped.
