@@ -74,10 +74,10 @@ pub fn add_interruption_and_faults(edit page: Page, survey: Survey) {
 }
 
 // The table of verdicts, and what they do and don't mean. `kind` is what was judged.
-pub fn add_verdicts(edit page: Page, kind: Str, judged: [(Text, Verdict)], caveat: Str) {
+pub fn add_verdicts(edit page: Page, kind: Str, take judged: List<(Text, Verdict)>, caveat: Str) {
   page.heading("Verdicts")
   var rows: List<List<Text>> = [[kind.upper_ascii(), "RACES AND KILLS", "POWER LOSS"]]
-  for (name, verdict) in judged { rows.push([name, verdict.name, "not tested"]) }
+  for (name, verdict) in take judged { rows.push([name, verdict.name, "not tested"]) }
   page.columns(rows)
   page.line()
   page.paragraph(
