@@ -4,10 +4,17 @@
 set -eu
 if [ "$(nproc)" -lt 2 ]; then echo "calls can't meet on one CPU" > "$SKIP_FILE"; exit 0; fi
 mkdir db
+folder=db
+
+# A folder whose calls never wait for a disk, if this machine has one.
+in_memory=
+if [ "$(stat -f -c %T /dev/shm)" = tmpfs ] && in_memory=$(mktemp -d -p /dev/shm); then
+  trap 'rm -rf "$in_memory"' EXIT
+fi
 
 # Whatever a survey finds, power comes up only in the column and the notice that call it untested.
 survey() {
-  "$PROGRAM" survey db "$@" > report
+  "$PROGRAM" survey "$folder" "$@" > report
   [ "$(grep -oiE 'power|durab' report | wc -l)" = 2 ] || { echo "power loss in:"; cat report; exit 1; }
 }
 
@@ -80,8 +87,7 @@ reports 'rename-race: inconclusive'
 reports 'Trials: .*, overlaps: 0, .*'
 
 # On one CPU, calls that never wait for a disk overlap only when one is preempted, and never meet.
-if [ "$(stat -f -c %T /dev/shm)" = tmpfs ] && in_memory=$(mktemp -d -p /dev/shm); then
-  trap 'rm -rf "$in_memory"' EXIT
+if [ -n "$in_memory" ]; then
   cpu=$(taskset -cp $$ | sed 's/.*[ ,-]//')
   taskset -c "$cpu" "$PROGRAM" survey "$in_memory" --only rename-race > report
   reports 'rename-race: inconclusive'
@@ -122,7 +128,8 @@ survey --only rewrite-race
 reports 'truncate-and-rewrite: refuted'
 
 # What a rehearsal sees counts against other strategies that rely on the same behavior, and no more.
-survey --only journal-race --fault stale-reads
+# A repeated read is stale only if a whole append and sync fell between the two, so syncs must be quick.
+(folder=${in_memory:-db} && survey --only journal-race --fault stale-reads)
 reports 'VIOLATED +writes-visible +see journal-race'
 reports 'replace-by-rename: refuted'
 survey --only flock-update-race --fault ignored-locks
